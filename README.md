@@ -1,0 +1,3 @@
+# decodegen
+
+Turns a file of sixteen-bit instruction patterns into a decoder.

@@ -1,0 +1,59 @@
+// Sets of sixteen-bit words that are described by fixing some bits and leaving the rest free.
+
+pub const word_size = 16
+pub const word_count = 65_536
+
+// A position in a word. Bit 0 is the least significant.
+pub type WordBit = Int where 0 <= it < word_size
+
+// The words that equal `bits` at each position in `mask`.
+pub data Encoding { mask: u16, bits: u16 } where bits & mask == bits
+
+pub const any_word = Encoding { mask: 0, bits: 0 }
+
+pub fn Encoding.matches(self, word: u16) -> Bool { word & @mask == @bits }
+
+// Narrows the set to the words that have this value at a bit that was free.
+pub fn Encoding.with_bit(self, bit: WordBit, is_set: Bool) -> Encoding {
+  place = u16(1) << bit
+  Encoding { mask: @mask | place, bits: if is_set { @bits | place } else { @bits } }
+}
+
+// Returns the lowest word that both match.
+pub fn Encoding.shared_word(self, other: Encoding) -> u16? {
+  claim if result is some(word) { @matches(word) and other.matches(word) }
+  claim if result is none {
+    every word: u16 { not (@matches(word) and other.matches(word)) }
+  }
+
+  if (@bits ^ other.bits) & @mask & other.mask == 0 { @bits | other.bits } else { none }
+}
+
+// Every word that `inner` matches is matched by `outer`.
+pub spec fn lies_within(inner: Encoding, outer: Encoding) -> Bool {
+  every word: u16 {
+    if inner.matches(word) { outer.matches(word) }
+  }
+}
+
+pub fn Encoding.is_within(self, outer: Encoding) -> Bool {
+  claim result == lies_within(self, outer)
+
+  // If any word of this set is outside `outer`, its lowest or its highest is.
+  outer.matches(@bits) and outer.matches(@bits | ~@mask)
+}
+
+// How many words it matches.
+pub fn Encoding.size(self) -> Int { 1 << (~@mask).count_ones() }
+
+// Draws the bits as a pattern file would, as in "0010 ---- ---- 1---".
+pub fn Encoding.diagram(self) -> Text {
+  var diagram = ""
+  for bit in reverse 0..word_size {
+    is_fixed = (@mask >> bit) & 1 == 1
+    diagram.add(if is_fixed { "{(@bits >> bit) & 1}" } else { "-" })
+    if bit % 4 == 0 and bit > 0 { diagram.add(" ") }
+  }
+
+  diagram
+}

@@ -1,0 +1,48 @@
+// The command line. This is the only module that reads, writes or prints.
+import cli
+import io
+import ./parser
+import ./pattern { Rejected }
+
+// Turns a file of sixteen-bit instruction patterns into a decoder.
+data Options { command: Command }
+
+type Command =
+  | check(patterns: cli.File)  // look for mistakes in the patterns
+
+Options is cli.Cli { command as "COMMAND" }
+
+const exit_rejected: u8 = 1
+const exit_cannot_run: u8 = 2
+
+fn Command.patterns_file(self) -> cli.File {
+  match self {
+    :check(file) => file
+  }
+}
+
+fn run(command: Command) {
+  patterns = parser.parse(io.read_text(command.patterns_file().path()))
+  match command {
+    :check(_) => Console.print(patterns.size.with_noun("pattern", "patterns"))
+  }
+}
+
+fn main() -> u8 {
+  options = cli.read<Options>("decodegen") catch e { return cli.report(e) }
+  file = options.command.patterns_file()
+  run(options.command) catch failure {
+    match failure {
+      Rejected(rejected) => {
+        for mistake in rejected.mistakes {
+          io.print_error("{file.text()}:{mistake.line}: error: {mistake.message}")
+        }
+
+        return exit_rejected
+      }
+      io.Error(e) => return io.report(exit_cannot_run, "decodegen: {e}")
+    }
+  }
+
+  0
+}
