@@ -1,9 +1,12 @@
-// Reads a pattern file. Each line has an instruction's name, and then its bits from 15 down to 0.
+// Reads a pattern file. Each line has an instruction's name, and then its bits from 15 down to 0:
+//
+//   beq  0011 offset[8:5] cond:3 - offset[1|4:2]  signed offset
 import ./encoding { any_word, word_size }
+import ./field { Field, FieldBit, ValueBit, max_value_bit }
 import ./pattern { Mistake, Pattern, Rejected }
 
 // What a pattern says about one bit of the word.
-type Slot = fixed(Bool) | ignored
+type Slot = fixed(Bool) | ignored | field_bit(name: Text, value_bit: ValueBit)
 
 type BadLine { message: Text }
 
@@ -43,23 +46,51 @@ fn parse_pattern(name: Str, parts: [Str], line: Int) -> Pattern {
     fail BadLine { message: "a line starts with an instruction's name, but this has '{name}'" }
   }
 
+  signed_at = parts.find("signed") else parts.size
   var slots = List<Slot>()
-  for part in parts { slots.append(parse_part(part)) }
+  for part in parts[..signed_at] { slots.append(parse_part(part)) }
   if slots.size != word_size {
     size = slots.size.with_noun("bit", "bits")
     fail BadLine { message: "'{name}' has {size}, but a word has {word_size}" }
   }
 
-  var encoding = any_word
+  var encoding = any_word, fields = List<Field>()
   for index, slot in slots {
-    bit = word_size - 1 - index
+    word_bit = word_size - 1 - index
     match slot {
-      :fixed(is_set) => encoding = encoding.with_bit(bit, is_set)
+      :fixed(is_set) => encoding = encoding.with_bit(word_bit, is_set)
       :ignored => {}
+      :field_bit(owner, value_bit) => add_bit(edit fields, owner, FieldBit { word_bit, value_bit })
     }
   }
 
-  Pattern { name, line, encoding }
+  if signed_at < parts.size { mark_signed(edit fields, parts[signed_at + 1..]) }
+  Pattern { name, line, encoding, fields }
+}
+
+fn add_bit(edit fields: List<Field>, name: Str, bit: FieldBit) {
+  at = fields.find_where(known => known.name == name) else {
+    fields.push(Field { name, is_signed: false, bits: [bit] })
+    return
+  }
+
+  if fields[at].bits.any(known => known.value_bit == bit.value_bit) {
+    fail BadLine { message: "bit {bit.value_bit} of '{name}' is given twice" }
+  }
+
+  fields[at].bits.push(bit)
+}
+
+fn mark_signed(edit fields: List<Field>, names: [Str]) {
+  if names.is_empty() {
+    fail BadLine { message: "'signed' needs the names of fields after it" }
+  }
+
+  for name in names {
+    at = fields.find_where(known => known.name == name)
+      else fail BadLine { message: "'{name}' comes after 'signed', but isn't a field here" }
+    fields[at].is_signed = true
+  }
 }
 
 fn parse_part(part: Str) -> List<Slot> {
@@ -67,7 +98,56 @@ fn parse_part(part: Str) -> List<Slot> {
     return part.bytes.map(c => if c == '-' { Slot.ignored } else { Slot.fixed(c == '1') })
   }
 
-  fail BadLine { message: "expected bits such as 01-, but found '{part}'" }
+  (name, value_bits) = parse_field(part)
+  value_bits.map(value_bit => Slot.field_bit(name, value_bit))
+}
+
+// Reads NAME:WIDTH or NAME[RANGE|RANGE], and returns the name and the value's bits as they're
+// listed.
+fn parse_field(part: Str) -> (Str, List<ValueBit>) {
+  if part.cut('[') is (name, some(rest)) and is_name(name) {
+    ranges = rest.strip_suffix("]") else fail unreadable(part)
+    var value_bits = List<ValueBit>()
+    for range in ranges.split('|') {
+      (high, low) = range.cut(':')
+      value_bits.append(bits_down(number_in(part, high), number_in(part, low else high), part))
+    }
+
+    return (name, value_bits)
+  }
+
+  if part.cut(':') is (name, some(digits)) and is_name(name) {
+    width = number_in(part, digits)
+    if width == 0 { fail BadLine { message: "'{part}' has no bits" } }
+    return (name, bits_down(width - 1, 0, part))
+  }
+
+  fail unreadable(part)
+}
+
+fn bits_down(high: Int, low: Int, part: Str) -> List<ValueBit> {
+  // A rising range is more often a slip than a reversed field, so a reversal has to be spelled out.
+  if high < low {
+    fail BadLine { message: "a range in '{part}' rises: write 2:0, or 0|1|2 to reverse the bits" }
+  }
+
+  if high > max_value_bit {
+    fail BadLine { message: "'{part}' goes past bit {max_value_bit}, the highest of a value" }
+  }
+
+  var value_bits = List<ValueBit>()
+  for bit in reverse low..=high { value_bits.push(bit) }
+  value_bits
+}
+
+fn number_in(part: Str, digits: Str) -> Int {
+  Int.of(digits.parse_digits(10) else fail unreadable(part)) else fail unreadable(part)
+}
+
+fn unreadable(part: Str) -> BadLine {
+  BadLine {
+    message: "expected bits such as 01-, or a field such as rd:4 or imm[7:4|0], but found '{part}'",
+  }
 }
 
 // A letter, and then any letters, digits and underscores.

@@ -28,7 +28,7 @@ test "every line that has a mistake is reported" {
     "2: 'long' has 17 bits, but a word has 16",
     "3: 'bare' has 0 bits, but a word has 16",
     "4: a line starts with an instruction's name, but this has '0000'",
-    "5: expected bits such as 01-, but found '0002'",
+    "5: expected bits such as 01-, or a field such as rd:4 or imm[7:4|0], but found '0002'",
   ]
 }
 
@@ -36,4 +36,39 @@ test "names that would make the same constant are refused" {
   name = each("ld.w", "LD.W", "ld_w")
   expect mistakes_in("ld.w 0000000000000000\n{name} 1111111111111111")
     == ["2: the name '{name}' is taken by 'ld.w' on line 1"]
+}
+
+test "a field's pieces are joined, and each bit keeps its place" {
+  [beq] = parse("beq 0011 offset[8:5] cond:3 - offset[1|4:2] signed offset") else panic("one line")
+  expect beq.encoding == Encoding { mask: 0xF000, bits: 0x3000 }
+  expect beq.fields.map(f => (f.name, f.is_signed)) == [("offset", true), ("cond", false)]
+  expect beq.fields[0].bits.map(bit => (bit.word_bit, bit.value_bit))
+    == [(11, 8), (10, 7), (9, 6), (8, 5), (3, 1), (2, 4), (1, 3), (0, 2)]
+  expect beq.fields[1].bits.map(bit => (bit.word_bit, bit.value_bit)) == [(7, 2), (6, 1), (5, 0)]
+}
+
+test "a field that's ambiguous or out of range is refused" {
+  (parts, message) = each(
+    ("a:8 a:8", "bit 7 of 'a' is given twice"),
+    ("a[14:0|3]", "bit 3 of 'a' is given twice"),
+    ("a:0 b:16", "'a:0' has no bits"),
+    ("a[0:15]", "a range in 'a[0:15]' rises: write 2:0, or 0|1|2 to reverse the bits"),
+    ("a[32:17]", "'a[32:17]' goes past bit 31, the highest of a value"),
+    ("a:999999999999", "'a:999999999999' goes past bit 31, the highest of a value"),
+    ("a:17", "'op' has 17 bits, but a word has 16"),
+    ("a:16 signed", "'signed' needs the names of fields after it"),
+    ("a:16 signed a A", "'A' comes after 'signed', but isn't a field here"),
+  )
+  expect mistakes_in("op {parts}") == ["1: {message}"]
+}
+
+test "a field that's misspelled is refused" {
+  part = each("a", "a:", ":4", "a:-4", "a:+4", "a[]", "a[3:0", "a[3:]", "a[3|]", "a[3:2:1]", "é:4")
+  expect mistakes_in("op {part}") == ["1: {unreadable(part).message}"]
+}
+
+test "a damaged line is read or refused, and never crashes" (position: u8, damage: Text) {
+  line = "beq 0011 offset[8:5] cond:3 - offset[1|4:2] signed offset"
+  at = Int(position) % line.size
+  _ = mistakes_in("{line[..at]}{damage}{line[at + 1..]}")
 }

@@ -1,7 +1,8 @@
 // An instruction as its author described it.
 import ./encoding { Encoding }
+import ./field { Field }
 
-pub data Pattern { name: Text, line: Int, encoding: Encoding }
+pub data Pattern { name: Text, line: Int, encoding: Encoding, fields: List<Field> = [] }
 
 // Something that's wrong with a line of the pattern file.
 pub data Mistake { line: Int, message: Text }

@@ -1,0 +1,15 @@
+// Bits 0, 9 and 4 of the word hold bits 3, 2 and 1 of the value.
+fn scattered(is_signed: Bool) -> Field {
+  bits = [(9, 2), (4, 1), (0, 3)].map(((word_bit, value_bit)) => FieldBit { word_bit, value_bit })
+  Field { name: "offset", is_signed, bits }
+}
+
+test "each bit of the word goes to its own bit of the value" {
+  words: List<u16> = [0x0010, 0x0200, 0x0001, 0xFFFF, 0xFDEE]
+  expect words.map(word => scattered(false).value(word)) == [2, 4, 8, 14, 0]
+}
+
+test "the sign is the value's highest bit, wherever it is in the word" {
+  words: List<u16> = [0x0010, 0x0200, 0x0001, 0xFFFF, 0xFDEE]
+  expect words.map(word => scattered(true).value(word)) == [2, 4, -8, -2, 0]
+}
