@@ -1,6 +1,7 @@
 // The command line. This is the only module that reads, writes or prints.
 import cli
 import io
+import ./instruction_set { InstructionSet }
 import ./parser
 import ./pattern { Rejected }
 
@@ -22,9 +23,9 @@ fn Command.patterns_file(self) -> cli.File {
 }
 
 fn run(command: Command) {
-  patterns = parser.parse(io.read_text(command.patterns_file().path()))
+  set = InstructionSet(parser.parse(io.read_text(command.patterns_file().path())))
   match command {
-    :check(_) => Console.print(patterns.size.with_noun("pattern", "patterns"))
+    :check(_) => Console.print(set.patterns.size.with_noun("pattern", "patterns"))
   }
 }
 
