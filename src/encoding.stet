@@ -13,6 +13,8 @@ pub const any_word = Encoding { mask: 0, bits: 0 }
 
 pub fn Encoding.matches(self, word: u16) -> Bool { word & @mask == @bits }
 
+pub fn Encoding.fixes(self, bit: WordBit) -> Bool { (@mask >> bit) & 1 == 1 }
+
 // Narrows the set to the words that have this value at a bit that was free.
 pub fn Encoding.with_bit(self, bit: WordBit, is_set: Bool) -> Encoding {
   place = u16(1) << bit
@@ -46,12 +48,27 @@ pub fn Encoding.is_within(self, outer: Encoding) -> Bool {
 // How many words it matches.
 pub fn Encoding.size(self) -> Int { 1 << (~@mask).count_ones() }
 
+// Of the bits in `among`, returns the one that the most encodings fix, and the highest in a tie.
+// Returns none if they fix none of those bits.
+pub fn busiest_bit(encodings: [Encoding], among: u16) -> WordBit? {
+  var busiest: WordBit? = none, most = 0
+  for bit in reverse 0..word_size {
+    if (among >> bit) & 1 == 0 { continue }
+    count = encodings.count(encoding => encoding.fixes(bit))
+    if count > most {
+      busiest = bit
+      most = count
+    }
+  }
+
+  busiest
+}
+
 // Draws the bits as a pattern file would, as in "0010 ---- ---- 1---".
 pub fn Encoding.diagram(self) -> Text {
   var diagram = ""
   for bit in reverse 0..word_size {
-    is_fixed = (@mask >> bit) & 1 == 1
-    diagram.add(if is_fixed { "{(@bits >> bit) & 1}" } else { "-" })
+    diagram.add(if @fixes(bit) { "{(@bits >> bit) & 1}" } else { "-" })
     if bit % 4 == 0 and bit > 0 { diagram.add(" ") }
   }
 

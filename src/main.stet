@@ -4,6 +4,7 @@ import io
 import ./instruction_set { InstructionSet }
 import ./parser
 import ./pattern { Rejected }
+import ./switch_tree
 
 // Turns a file of sixteen-bit instruction patterns into a decoder.
 data Options { command: Command }
@@ -22,10 +23,16 @@ fn Command.patterns_file(self) -> cli.File {
   }
 }
 
+fn summary(set: InstructionSet, tree: switch_tree.Node) -> Text {
+  patterns = set.patterns.size.with_noun("pattern", "patterns")
+  switches = tree.switch_count().with_noun("switch", "switches")
+  "{patterns} in {switches}, nested {tree.depth()} deep"
+}
+
 fn run(command: Command) {
   set = InstructionSet(parser.parse(io.read_text(command.patterns_file().path())))
   match command {
-    :check(_) => Console.print(set.patterns.size.with_noun("pattern", "patterns"))
+    :check(_) => Console.print(summary(set, switch_tree.build(set)))
   }
 }
 
