@@ -6,7 +6,7 @@ spec fn are_disjoint(a: Encoding, b: Encoding) -> Bool {
   every word: u16 { not (a.matches(word) and b.matches(word)) }
 }
 
-spec fn lies_strictly_inside(inner: Encoding, outer: Encoding) -> Bool {
+pub spec fn lies_strictly_inside(inner: Encoding, outer: Encoding) -> Bool {
   lies_within(inner, outer) and not lies_within(outer, inner)
 }
 

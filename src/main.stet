@@ -1,21 +1,23 @@
 // The command line. This is the only module that reads, writes or prints.
 import cli
 import io
+import ./decoder { Decoder, FailedCheck }
+import ./encoding { show_word, word_count }
 import ./instruction_set { InstructionSet }
 import ./parser
 import ./pattern { Rejected }
-import ./switch_tree
 
 // Turns a file of sixteen-bit instruction patterns into a decoder.
 data Options { command: Command }
 
 type Command =
-  | check(patterns: cli.File)  // look for mistakes in the patterns
+  | check(patterns: cli.File)  // check the patterns and their decoder, and write nothing
 
 Options is cli.Cli { command as "COMMAND" }
 
 const exit_rejected: u8 = 1
 const exit_cannot_run: u8 = 2
+const exit_failed_check: u8 = 3
 
 fn Command.patterns_file(self) -> cli.File {
   match self {
@@ -23,16 +25,19 @@ fn Command.patterns_file(self) -> cli.File {
   }
 }
 
-fn summary(set: InstructionSet, tree: switch_tree.Node) -> Text {
-  patterns = set.patterns.size.with_noun("pattern", "patterns")
-  switches = tree.switch_count().with_noun("switch", "switches")
-  "{patterns} in {switches}, nested {tree.depth()} deep"
+fn summary(checked: Decoder) -> Text {
+  patterns = checked.patterns.size.with_noun("pattern", "patterns")
+  switches = checked.tree.switch_count().with_noun("switch", "switches")
+  """
+    {patterns} in {switches}, nested {checked.tree.depth()} deep
+    all {word_count.with_commas()} words checked
+    """
 }
 
 fn run(command: Command) {
   set = InstructionSet(parser.parse(io.read_text(command.patterns_file().path())))
   match command {
-    :check(_) => Console.print(summary(set, switch_tree.build(set)))
+    :check(_) => Console.print(summary(decoder.generate(set)))
   }
 }
 
@@ -47,6 +52,10 @@ fn main() -> u8 {
         }
 
         return exit_rejected
+      }
+      FailedCheck(failed) => {
+        io.print_error("decodegen: bug: the result for {show_word(failed.word)} failed its check")
+        return exit_failed_check
       }
       io.Error(e) => return io.report(exit_cannot_run, "decodegen: {e}")
     }

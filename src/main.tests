@@ -10,8 +10,9 @@ const two_patterns = "nop 0000 0000 0000 0000\nany 0000 ---- ---- ----\n"
 
 test "check sums up the patterns" with scenarios {
   with_patterns(two_patterns, () => {
-    expect run_command("check cpu.isa")
-      == CommandResult { stdout: "2 patterns in 2 switches, nested 2 deep\n" }
+    expect run_command("check cpu.isa") == CommandResult {
+      stdout: "2 patterns in 2 switches, nested 2 deep\nall 65,536 words checked\n",
+    }
   })
 }
 

@@ -1,0 +1,106 @@
+// A generated decoder, and the check of every word against the original patterns.
+import ./encoding { Encoding, word_count }
+import ./extractor { Extractor }
+import ./field { Field }
+import ./instruction_set { InstructionSet, lies_strictly_inside }
+import ./pattern { Pattern }
+import ./switch_tree { Node }
+
+// The word is illegal if no pattern matches it. Otherwise the answer is a pattern that matches it,
+// and that lies strictly inside every other one that does.
+spec fn is_right_answer(encodings: [Encoding], word: u16, answer: Size?) -> Bool {
+  at = answer else return every each in encodings { not each.matches(word) }
+  at < encodings.size and encodings[at].matches(word) and every other in 0..encodings.size {
+    if other != at and encodings[other].matches(word) {
+      lies_strictly_inside(encodings[at], encodings[other])
+    }
+  }
+}
+
+spec fn are_right_fields(fields: [Field], word: u16, extractors: [Extractor]) -> Bool {
+  extractors.size == fields.size and every at in 0..fields.size {
+    extractors[at].name == fields[at].name and extractors[at].apply(word) == fields[at].value(word)
+  }
+}
+
+spec fn decodes_right(
+  patterns: [Pattern],
+  tree: Node,
+  extractors: [List<Extractor>],
+  word: u16,
+) -> Bool {
+  answer = tree.identify(word)
+  extractors.size == patterns.size
+    and is_right_answer(patterns.map(each => each.encoding), word, answer)
+    and if answer is some(at) { are_right_fields(patterns[at].fields, word, extractors[at]) }
+}
+
+// Only the check can make one of these, so nothing that's unchecked can be written out.
+pub type Decoder {
+  pub readonly patterns: List<Pattern>,
+  pub readonly tree: Node,
+  pub readonly extractors: List<List<Extractor>>,  // One list for each pattern.
+}
+  claim every word: u16 { decodes_right(@patterns, @tree, @extractors, word) }
+
+// The generator made a decoder that gets this word wrong. That's a bug here, and not in the
+// patterns.
+pub data FailedCheck { word: u16 }
+
+pub fn generate(set: InstructionSet) -> Decoder {
+  claim if succeeds { result.patterns == set.patterns }
+
+  extractors = set.patterns.map(each => each.fields.map(field => Extractor(field)))
+  check_every_word(set.patterns, switch_tree.build(set), extractors)
+}
+
+fn check_every_word(
+  take patterns: List<Pattern>,
+  take tree: Node,
+  take extractors: List<List<Extractor>>,
+) -> Decoder {
+  require extractors.size == patterns.size
+  claim if succeeds { result.patterns == old patterns }
+
+  encodings = patterns.map(each => each.encoding)  // Packed together, these are quicker to scan.
+  for number in 0..word_count {
+    invariant every done: u16 {
+      if done < number { decodes_right(patterns, tree, extractors, done) }
+    }
+
+    word = u16(number)
+    answer = tree.identify(word)
+    if not check_answer(encodings, word, answer) { fail FailedCheck { word } }
+    if answer is some(at) and not check_fields(patterns[at].fields, word, extractors[at]) {
+      fail FailedCheck { word }
+    }
+  }
+
+  Decoder { patterns, tree, extractors }
+}
+
+fn check_answer(encodings: [Encoding], word: u16, answer: Size?) -> Bool {
+  claim result == is_right_answer(encodings, word, answer)
+
+  at = answer else return not encodings.any(each => each.matches(word))
+  chosen = encodings.get(at) else return false
+  for index, other in encodings {
+    if other.matches(word) and index != at {
+      if not chosen.is_within(other) or other.is_within(chosen) { return false }
+    }
+  }
+
+  chosen.matches(word)
+}
+
+fn check_fields(fields: [Field], word: u16, extractors: [Extractor]) -> Bool {
+  claim result == are_right_fields(fields, word, extractors)
+
+  if extractors.size != fields.size { return false }
+  for at, field in fields {
+    extractor = extractors[at]
+    if extractor.name != field.name or extractor.apply(word) != field.value(word) { return false }
+  }
+
+  true
+}

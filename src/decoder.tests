@@ -1,0 +1,50 @@
+import ./samples { Sprout, grow_set, set_of }
+
+const general = "addi 0001 rd:4 imm:8 signed imm"
+const special = "dec 0001 rd:4 1111 1111"
+
+// Checks a decoder that was made from other patterns, and returns the first word that it gets
+// wrong.
+fn first_wrong_word(made_from: [Str]) -> u16? {
+  other = set_of(made_from)
+  extractors = other.patterns.map(each => each.fields.map(field => Extractor(field)))
+  patterns = set_of([general, special]).patterns
+  _ = check_every_word(patterns, switch_tree.build(other), extractors) catch FailedCheck(failed) {
+    return failed.word
+  }
+
+  none
+}
+
+expect first_wrong_word([general, special]) is none
+
+test "the check finds a word that goes to the wrong pattern" {
+  // The general pattern takes the special one's words.
+  expect first_wrong_word([general, "dec 1111 rd:4 1111 1111"]) == 0x10FF
+
+  // The special pattern takes words that it doesn't match.
+  expect first_wrong_word([general, "dec 0001 rd:4 -111 1111"]) == 0x107F
+}
+
+test "the check finds a legal word that's refused, and an illegal one that's accepted" {
+  expect first_wrong_word(["addi 0010 rd:4 imm:8 signed imm", special]) == 0x1000
+  expect first_wrong_word(["addi -001 rd:4 imm:8 signed imm", special]) == 0x9000
+}
+
+test "the check finds a lost sign, swapped bits, a wrong name and a missing field" {
+  expect first_wrong_word(["addi 0001 rd:4 imm:8", special]) == 0x1080
+  expect first_wrong_word(["addi 0001 rd[2|3|1:0] imm:8 signed imm", special]) == 0x1400
+  expect first_wrong_word(["addi 0001 rs:4 imm:8 signed imm", special]) == 0x1000
+  expect first_wrong_word([general, "dec 0001 ---- 1111 1111"]) == 0x10FF
+}
+
+test "the check reaches the last word" {
+  patterns = set_of(["last 1111 1111 1111 1111"]).patterns
+  expect check_every_word(patterns, :answer(none), [[]]) fails FailedCheck { word: 0xFFFF }
+}
+
+test "the decoder for any accepted set passes the check" (sprouts: List<Sprout>) {
+  set_time_limit(120s)
+  set = grow_set(sprouts)
+  expect generate(set).patterns == set.patterns
+}
