@@ -1,6 +1,7 @@
 // The command line. This is the only module that reads, writes or prints.
 import cli
 import io
+import ./c_header
 import ./decoder { Decoder, FailedCheck }
 import ./encoding { show_word, word_count }
 import ./instruction_set { InstructionSet }
@@ -11,9 +12,20 @@ import ./pattern { Rejected }
 data Options { command: Command }
 
 type Command =
-  | check(patterns: cli.File)  // check the patterns and their decoder, and write nothing
+  | generate(patterns: cli.File, Output)  // write the decoder as a C header
+  | check(patterns: cli.File)             // check the patterns and their decoder, and write nothing
+
+data Output {
+  out: cli.File?,          // write to this file, and not to standard output
+  prefix: Prefix = "isa",  // begin the header's names with this
+}
+
+type Prefix = Text where parser.is_name(it), "has to be a letter, and then letters, digits or _"
 
 Options is cli.Cli { command as "COMMAND" }
+Output is cli.Cli { out as "-o --out FILE", prefix as "--prefix NAME" }
+
+type OutputIsInput {}
 
 const exit_rejected: u8 = 1
 const exit_cannot_run: u8 = 2
@@ -21,7 +33,7 @@ const exit_failed_check: u8 = 3
 
 fn Command.patterns_file(self) -> cli.File {
   match self {
-    :check(file) => file
+    :generate(file, _) | :check(file) => file
   }
 }
 
@@ -37,6 +49,12 @@ fn summary(checked: Decoder) -> Text {
 fn run(command: Command) {
   set = InstructionSet(parser.parse(io.read_text(command.patterns_file().path())))
   match command {
+    :generate(file, output) => {
+      out = output.out?.path()
+      if out is some(path) and io.is_same_file(path, file.path()) { fail OutputIsInput {} }
+      header = c_header.render(decoder.generate(set), output.prefix)
+      io.save_or_print(out, add => add(header))
+    }
     :check(_) => Console.print(summary(decoder.generate(set)))
   }
 }
@@ -56,6 +74,9 @@ fn main() -> u8 {
       FailedCheck(failed) => {
         io.print_error("decodegen: bug: the result for {show_word(failed.word)} failed its check")
         return exit_failed_check
+      }
+      OutputIsInput(_) => {
+        return io.report(exit_cannot_run, "decodegen: --out would overwrite the patterns")
       }
       io.Error(e) => return io.report(exit_cannot_run, "decodegen: {e}")
     }

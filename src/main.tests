@@ -1,5 +1,5 @@
 // These tests run the real main on a simulated machine.
-import server/scenarios { CommandResult, run_command, write_file }
+import server/scenarios { CommandResult, check_all_or_nothing, read_file, run_command, write_file }
 
 // Runs a test's commands on a machine whose file cpu.isa has these patterns.
 fn with_patterns(patterns: Str, scene: fn()) {
@@ -30,5 +30,42 @@ test "a file that can't be read, or a wrong command, exits with 2" with scenario
     write_file("binary", [u8(0xFF)])
     expect run_command("check binary").exit_code == 2
     expect run_command("").exit_code == 2
+  })
+}
+
+test "generate prints the header, or saves it" with scenarios {
+  with_patterns(two_patterns, () => {
+    printed = run_command("generate cpu.isa --prefix cpu")
+    expect printed.exit_code == 0 and printed.stdout.contains("case 0x0: return CPU_OP_NOP;")
+    expect run_command("generate cpu.isa --prefix cpu -o cpu.h") == CommandResult {}
+    expect read_file("cpu.h") == printed.stdout
+    expect run_command("generate cpu.isa --prefix 8bit").exit_code == 2
+  })
+}
+
+test "patterns that are rejected leave the previous decoder alone" with scenarios {
+  with_patterns("high 1 x:15\nodd x:15 1\n", () => {
+    write_file("cpu.h", "previous")
+    stderr =
+      "cpu.isa:2: error: 'odd' overlaps 'high' on line 1, and neither lies inside the other: "
+        + "both match 0x8001 (1000 0000 0000 0001)\n"
+    expect run_command("generate cpu.isa -o cpu.h") == CommandResult { exit_code: 1, stderr }
+    expect read_file("cpu.h") == "previous"
+  })
+}
+
+test "the decoder never overwrites the patterns" with scenarios {
+  with_patterns(two_patterns, () => {
+    expect run_command("generate cpu.isa -o ./cpu.isa")
+      == CommandResult { exit_code: 2, stderr: "decodegen: --out would overwrite the patterns\n" }
+    expect read_file("cpu.isa") == two_patterns
+  })
+}
+
+test "whatever fails, the decoder is the old one or the new one" with scenarios {
+  set_time_limit(120s)
+  with_patterns(two_patterns, () => {
+    write_file("cpu.h", "previous")
+    check_all_or_nothing("generate cpu.isa -o cpu.h")
   })
 }

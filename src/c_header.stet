@@ -1,0 +1,167 @@
+// Writes a checked decoder as one header, for C99 or C++. Every shift, mask and key is printed just
+// as it was checked, so don't compute any here.
+import ./decoder { Decoder }
+import ./extractor { Extractor, Shift }
+import ./field { max_value_bit }
+import ./pattern { Pattern }
+import ./switch_tree { Node, Switch }
+
+type Writer { decoder: read Decoder, prefix: Str, output: Text = "" }
+
+// `prefix` begins each name that the header declares.
+pub fn render(decoder: Decoder, prefix: Str) -> Text {
+  var writer = Writer { decoder, prefix }
+  guard = "{prefix.upper_ascii()}_DECODER_H"
+  writer.line(
+    0,
+    "/* Generated by decodegen. To change it, edit the patterns and generate it again. */",
+  )
+  writer.line(0, "#ifndef {guard}\n#define {guard}\n\n#include <stdint.h>\n")
+
+  members = members_of(decoder)
+  writer.write_enum()
+  writer.write_struct(members)
+  writer.write_names()
+  writer.write_identify()
+  writer.write_sign_extend()
+  writer.write_decode(members)
+  writer.line(0, "#endif")
+  writer.output
+}
+
+table MemberType | c_name: Str {
+  narrow         | "int32_t"
+  wide           | "int64_t"
+}
+
+// Fields of the same name share a member of the struct, whose type has to hold them all.
+fn members_of(decoder: Decoder) -> Map<Text, MemberType> {
+  var members = Map<Text, MemberType>()
+  for each in decoder.patterns {
+    for field in each.fields {
+      edit member = members.get_or_insert(field.name, :narrow)
+      if not field.is_signed and field.top_bit() == max_value_bit { member = :wide }
+    }
+  }
+
+  members
+}
+
+fn Writer.line(edit self, depth: Int, text: Str) { @output.add("{"  ".repeat(depth)}{text}\n") }
+
+// An instruction's constant has OP in it, so that one can be named "illegal".
+fn Writer.constant(self, pattern: Pattern) -> Text {
+  "{@prefix.upper_ascii()}_OP_{pattern.constant_name()}"
+}
+
+fn Writer.illegal(self) -> Text { "{@prefix.upper_ascii()}_ILLEGAL" }
+
+fn Writer.write_enum(edit self) {
+  @line(0, "enum {@prefix}_op \{")
+  @line(1, "{@illegal()},")
+  constants = @decoder.patterns.map(each => "{@constant(each)},")
+  width = constants.map(constant => constant.size).max() else 0
+  for at, each in @decoder.patterns {
+    @line(1, "{constants[at].pad_end(width)} /* {each.encoding.diagram()} */")
+  }
+
+  @line(0, "};\n")
+}
+
+fn Writer.write_struct(edit self, members: Map<Text, MemberType>) {
+  @line(0, "/* A field that the instruction doesn't have is 0. */")
+  @line(0, "struct {@prefix}_instruction \{")
+  @line(1, "enum {@prefix}_op op;")
+  for name, member in members { @line(1, "{member.c_name} {name};") }
+  @line(0, "};\n")
+}
+
+fn Writer.write_names(edit self) {
+  @line(0, "static inline const char *{@prefix}_name(enum {@prefix}_op op) \{")
+  @line(1, "static const char *const names[] = \{")
+  @line(2, "\"(illegal)\",")
+  for each in @decoder.patterns { @line(2, "\"{each.name}\",") }
+  @line(1, "};")
+  @line(1, "return names[op];")
+  @line(0, "}\n")
+}
+
+fn Writer.write_identify(edit self) {
+  @line(0, "/* Returns the most specific instruction that matches the word. */")
+  @line(0, "static inline enum {@prefix}_op {@prefix}_identify(uint16_t word) \{")
+  match @decoder.tree {
+    :answer(answer) => @line(1, "(void)word;\n  {@return_statement(answer)}")
+    :switch(switch) => @write_switch(1, switch)
+  }
+
+  @line(0, "}\n")
+}
+
+fn Writer.write_switch(edit self, depth: Int, switch: Switch) {
+  @line(depth, "switch ({shifted_word(switch.shift)} & {hex(switch.mask)}) \{")
+  for case in switch.cases { @write_case(depth, "case {hex(case.key)}:", case.body) }
+  @write_case(depth, "default:", switch.otherwise)
+  @line(depth, "}")
+}
+
+fn Writer.write_case(edit self, depth: Int, label: Str, body: Node) {
+  match body {
+    :answer(answer) => @line(depth, "{label} {@return_statement(answer)}")
+    :switch(switch) => {
+      @line(depth, label)
+      @write_switch(depth + 1, switch)
+    }
+  }
+}
+
+fn Writer.return_statement(self, answer: Size?) -> Text {
+  "return {if answer is some(at) { @constant(@decoder.patterns[at]) } else { @illegal() }};"
+}
+
+// This avoids shifting a negative number or overflowing, neither of which C defines.
+fn Writer.write_sign_extend(edit self) {
+  @line(0, "static inline int32_t {@prefix}_sign_extend(uint32_t bits, int sign_bit) \{")
+  @line(1, "uint32_t sign = (uint32_t)1 << sign_bit;")
+  @line(1, "return (int32_t)((int64_t)(bits ^ sign) - (int64_t)sign);")
+  @line(0, "}\n")
+}
+
+fn Writer.write_decode(edit self, members: Map<Text, MemberType>) {
+  instruction = "struct {@prefix}_instruction"
+  @line(0, "/* Identifies the word, and extracts its fields. */")
+  @line(0, "static inline {instruction} {@prefix}_decode(uint16_t word) \{")
+  @line(1, "{instruction} out = \{{@prefix}_identify(word){", 0".repeat(members.size)}};")
+  @line(1, "switch (out.op) \{")
+  for at, extractors in @decoder.extractors {
+    if extractors.is_empty() { continue }
+    @line(1, "case {@constant(@decoder.patterns[at])}:")
+    for each in extractors {
+      @line(2, "out.{each.name} = {@value(each, members[each.name])};")
+    }
+
+    @line(2, "break;")
+  }
+
+  @line(1, "default:")
+  @line(2, "break;")
+  @line(1, "}")
+  @line(1, "return out;")
+  @line(0, "}\n")
+}
+
+fn Writer.value(self, extractor: Extractor, member: MemberType) -> Text {
+  terms = extractor.moves.map(move => "{shifted_word(move.shift)} & {hex(move.mask)}")
+  bits = if terms is [only] { only } else { terms.map(term => "({term})").join(" | ") }
+  if extractor.sign_bit is some(sign_bit) { return "{@prefix}_sign_extend({bits}, {sign_bit})" }
+
+  // A left shift makes the expression unsigned, which some compilers warn about without a cast.
+  if extractor.moves.any(move => move.shift < 0) { "({member.c_name})({bits})" } else { bits }
+}
+
+// A uint16_t is promoted to an int, which a left shift could overflow.
+fn shifted_word(shift: Shift) -> Text {
+  if shift < 0 { return "((uint32_t)word << {-shift})" }
+  if shift == 0 { "word" } else { "(word >> {shift})" }
+}
+
+fn hex(number: u32) -> Text { "0x{number.hex(1).upper_ascii()}" }
