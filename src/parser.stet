@@ -1,6 +1,7 @@
 // Reads a pattern file. Each line has an instruction's name, and then its bits from 15 down to 0:
 //
 //   beq  0011 offset[8:5] cond:3 - offset[1|4:2]  signed offset
+import ./c_names
 import ./encoding { any_word, word_size }
 import ./field { Field, FieldBit, ValueBit, max_value_bit }
 import ./pattern { Mistake, Pattern, Rejected }
@@ -99,6 +100,10 @@ fn parse_part(part: Str) -> List<Slot> {
   }
 
   (name, value_bits) = parse_field(part)
+  if c_names.existing_meaning(name) is some(meaning) {
+    fail BadLine { message: "a field can't be named '{name}', which is {meaning}" }
+  }
+
   value_bits.map(value_bit => Slot.field_bit(name, value_bit))
 }
 

@@ -72,3 +72,17 @@ test "a damaged line is read or refused, and never crashes" (position: u8, damag
   at = Int(position) % line.size
   _ = mistakes_in("{line[..at]}{damage}{line[at + 1..]}")
 }
+
+test "a field's name has to work in C, but an instruction's needn't" {
+  (name, meaning) = each(
+    ("op", "the member that holds the instruction"),
+    ("register", "a keyword in C or C++"),
+    ("class", "a keyword in C or C++"),
+    ("unix", "a macro in C"),
+    ("ISA_DECODER_H", "a macro in C"),
+    ("int32_t", "reserved by stdint.h"),
+    ("SIZE_MAX", "reserved by stdint.h"),
+  )
+  expect mistakes_in("add {name}:16") == ["1: a field can't be named '{name}', which is {meaning}"]
+  expect mistakes_in("{name} Rd:4 reg_t:4 X_MAX:8").is_empty()
+}
