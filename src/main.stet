@@ -2,17 +2,20 @@
 import cli
 import io
 import ./c_header
-import ./decoder { Decoder, FailedCheck }
-import ./encoding { show_word, word_count }
+import ./decoder { FailedCheck }
+import ./encoding { show_word }
 import ./instruction_set { InstructionSet }
 import ./parser
 import ./pattern { Rejected }
+import ./report
+import ./unused
 
 // Turns a file of sixteen-bit instruction patterns into a decoder.
 data Options { command: Command }
 
 type Command =
   | generate(patterns: cli.File, Output)  // write the decoder as a C header
+  | unused(patterns: cli.File)            // list the encodings that no pattern matches
   | check(patterns: cli.File)             // check the patterns and their decoder, and write nothing
 
 data Output {
@@ -33,17 +36,8 @@ const exit_failed_check: u8 = 3
 
 fn Command.patterns_file(self) -> cli.File {
   match self {
-    :generate(file, _) | :check(file) => file
+    :generate(file, _) | :unused(file) | :check(file) => file
   }
-}
-
-fn summary(checked: Decoder) -> Text {
-  patterns = checked.patterns.size.with_noun("pattern", "patterns")
-  switches = checked.tree.switch_count().with_noun("switch", "switches")
-  """
-    {patterns} in {switches}, nested {checked.tree.depth()} deep
-    all {word_count.with_commas()} words checked
-    """
 }
 
 fn run(command: Command) {
@@ -55,7 +49,9 @@ fn run(command: Command) {
       header = c_header.render(decoder.generate(set), output.prefix)
       io.save_or_print(out, add => add(header))
     }
-    :check(_) => Console.print(summary(decoder.generate(set)))
+    :unused(_) => io.write_stdout(report.gap_list(unused.find_gaps(set.patterns)))
+    :check(_) =>
+      io.write_stdout(report.summary(decoder.generate(set), unused.find_gaps(set.patterns)))
   }
 }
 

@@ -11,8 +11,20 @@ const two_patterns = "nop 0000 0000 0000 0000\nany 0000 ---- ---- ----\n"
 test "check sums up the patterns" with scenarios {
   with_patterns(two_patterns, () => {
     expect run_command("check cpu.isa") == CommandResult {
-      stdout: "2 patterns in 2 switches, nested 2 deep\nall 65,536 words checked\n",
+      stdout: "2 patterns in 2 switches, nested 2 deep\nall 65,536 words checked: 4,096 legal, 61,440 illegal\n",
     }
+  })
+}
+
+test "unused lists the free encodings" with scenarios {
+  with_patterns("a 00 x:14\nb 010 x:13\n", () => {
+    stdout = """
+      011- ---- ---- ----  # 8,192 words
+      1--- ---- ---- ----  # 32,768 words
+      # unused: 40,960 of 65,536 words
+
+      """
+    expect run_command("unused cpu.isa") == CommandResult { stdout }
   })
 }
 

@@ -1,0 +1,25 @@
+// The text that the commands print for a person to read.
+import ./decoder { Decoder }
+import ./encoding { Encoding, word_count }
+
+pub fn summary(checked: Decoder, gaps: [Encoding]) -> Text {
+  patterns = checked.patterns.size.with_noun("pattern", "patterns")
+  switches = checked.tree.switch_count().with_noun("switch", "switches")
+  illegal = gaps.sum(gap => gap.size())
+  legal = word_count - illegal
+  """
+    {patterns} in {switches}, nested {checked.tree.depth()} deep
+    all {word_count.with_commas()} words checked: {legal.with_commas()} legal, {illegal.with_commas()} illegal
+
+    """
+}
+
+pub fn gap_list(gaps: [Encoding]) -> Text {
+  var list = ""
+  for gap in gaps {
+    list.add("{gap.diagram()}  # {gap.size().with_noun("word", "words")}\n")
+  }
+
+  total = gaps.sum(gap => gap.size())
+  list + "# unused: {total.with_commas()} of {word_count.with_commas()} words\n"
+}
