@@ -54,6 +54,21 @@ pub fn generate(set: InstructionSet) -> Decoder {
   check_every_word(set.patterns, switch_tree.build(set), extractors)
 }
 
+// Returns the patterns that no word decodes to, because their special cases cover them entirely.
+pub fn Decoder.hidden_patterns(self) -> List<Pattern> {
+  var is_chosen = List.filled(@patterns.size, false)
+  for word in 0..word_count {
+    if @tree.identify(u16(word)) is some(at) { is_chosen[at] = true }
+  }
+
+  var hidden = List<Pattern>()
+  for at, each in @patterns {
+    if not is_chosen[at] { hidden.push(each) }
+  }
+
+  hidden
+}
+
 fn check_every_word(
   take patterns: List<Pattern>,
   take tree: Node,

@@ -2,7 +2,7 @@
 import cli
 import io
 import ./c_header
-import ./decoder { FailedCheck }
+import ./decoder { Decoder, FailedCheck }
 import ./encoding { show_word }
 import ./instruction_set { InstructionSet }
 import ./parser
@@ -40,18 +40,29 @@ fn Command.patterns_file(self) -> cli.File {
   }
 }
 
+fn generate_and_warn(set: InstructionSet, file: cli.File) -> Decoder {
+  checked = decoder.generate(set)
+  for hidden in checked.hidden_patterns() {
+    message = "no word decodes to '{hidden.name}', because its special cases cover it"
+    io.print_error("{file.text()}:{hidden.line}: warning: {message}")
+  }
+
+  checked
+}
+
 fn run(command: Command) {
-  set = InstructionSet(parser.parse(io.read_text(command.patterns_file().path())))
+  file = command.patterns_file()
+  set = InstructionSet(parser.parse(io.read_text(file.path())))
   match command {
-    :generate(file, output) => {
+    :generate(_, output) => {
       out = output.out?.path()
       if out is some(path) and io.is_same_file(path, file.path()) { fail OutputIsInput {} }
-      header = c_header.render(decoder.generate(set), output.prefix)
+      header = c_header.render(generate_and_warn(set, file), output.prefix)
       io.save_or_print(out, add => add(header))
     }
     :unused(_) => io.write_stdout(report.gap_list(unused.find_gaps(set.patterns)))
     :check(_) =>
-      io.write_stdout(report.summary(decoder.generate(set), unused.find_gaps(set.patterns)))
+      io.write_stdout(report.summary(generate_and_warn(set, file), unused.find_gaps(set.patterns)))
   }
 }
 

@@ -35,6 +35,15 @@ test "a mistake is reported with its file and line" with scenarios {
   })
 }
 
+test "a pattern that its special cases cover gets a warning" with scenarios {
+  with_patterns("left 00 x:14\nshift 0 x:15\nright 01 x:14\n", () => {
+    ended = run_command("{each("check", "generate")} cpu.isa")
+    expect ended.exit_code == 0
+    expect ended.stderr
+      == "cpu.isa:2: warning: no word decodes to 'shift', because its special cases cover it\n"
+  })
+}
+
 test "a file that can't be read, or a wrong command, exits with 2" with scenarios {
   with_patterns("", () => {
     expect run_command("check x")
