@@ -1,0 +1,152 @@
+#!/usr/bin/env python3
+"""Compiles generated decoders, runs them on every word, and compares them with a plain model.
+
+The model works on strings of bits, and shares nothing with the generator.
+"""
+import os
+import random
+import re
+import shutil
+import subprocess
+import sys
+from pathlib import Path
+
+PROGRAM = os.environ["PROGRAM"]
+EXAMPLES = Path(__file__).resolve().parent.parent / "examples"
+WARNINGS = ["-Wall", "-Wextra", "-Wconversion", "-Wshadow", "-pedantic", "-Werror"]
+
+
+class Pattern:
+    def __init__(self, line):
+        bits, _, signed = line.partition(" signed ")
+        self.name, *parts = bits.split()
+        self.signed = signed.split()
+        self.slots = []  # From left to right: "0", "1", "-" or (field, bit of its value).
+        for part in parts:
+            if found := re.fullmatch(r"(\w+):(\d+)", part):
+                part = f"{found[1]}[{int(found[2]) - 1}:0]"
+            if found := re.fullmatch(r"(\w+)\[(.*)\]", part):
+                for span in found[2].split("|"):
+                    ends = [int(end) for end in span.split(":")]
+                    self.slots += [(found[1], bit) for bit in range(ends[0], ends[-1] - 1, -1)]
+            else:
+                self.slots += part
+        self.fields = {slot[0] for slot in self.slots if isinstance(slot, tuple)}
+        self.words = words_of(self.slots)
+
+    def value(self, field, word):
+        if field not in self.fields:
+            return 0
+        digits = {s[1]: d for s, d in zip(self.slots, f"{word:016b}") if s[0] == field}
+        binary = "".join(digits.get(bit, "0") for bit in range(max(digits), -1, -1))
+        is_negative = field in self.signed and binary[0] == "1"
+        return int(binary, 2) - (2 ** len(binary) if is_negative else 0)
+
+
+def words_of(slots):
+    words = [0]
+    for slot in slots:
+        digits = [int(slot)] if slot in ("0", "1") else [0, 1]
+        words = [word * 2 + digit for word in words for digit in digits]
+    return set(words)
+
+
+def clash(a, b):
+    return bool(a.words & b.words) and not (a.words < b.words or b.words < a.words)
+
+
+def run(*command):
+    return subprocess.run(command, check=True, stdout=subprocess.PIPE, text=True).stdout
+
+
+def compare(text):
+    Path("cpu.isa").write_text(text)
+    lines = [line.partition("#")[0] for line in text.splitlines()]
+    patterns = [Pattern(line) for line in lines if line.strip()]
+    fields = sorted({field for pattern in patterns for field in pattern.fields})
+    winners = {}
+    for pattern in sorted(patterns, key=lambda pattern: -len(pattern.words)):
+        winners.update(dict.fromkeys(pattern.words, pattern))
+
+    run(PROGRAM, "generate", "cpu.isa", "-o", "cpu.h")
+    prints = "".join(f'printf(" %lld", (long long)in.{field});' for field in fields)
+    Path("all.c").write_text(f"""
+        #include <stdio.h>
+        #include "cpu.h"
+        int main(void) {{
+          for (long word = 0; word < 65536; word++) {{
+            struct isa_instruction in = isa_decode((uint16_t)word);
+            printf("%s", isa_name(in.op)); {prints} puts("");
+          }}
+        }}\n""")
+    run("cc", "-std=c99", *WARNINGS, "all.c", "-o", "all")
+    if shutil.which("c++"):
+        run("c++", "-x", "c++", *WARNINGS, "-fsyntax-only", "all.c")
+
+    decoded = run("./all").splitlines()
+    assert len(decoded) == 65536
+    for word, line in enumerate(decoded):
+        winner = winners.get(word)
+        expected = [winner.name if winner else "(illegal)"]
+        expected += [str(winner.value(field, word) if winner else 0) for field in fields]
+        assert line.split() == expected, f"{word:#06x} gave {line}, not {expected}, for:\n{text}"
+
+    gaps = run(PROGRAM, "unused", "cpu.isa").splitlines()[:-1]
+    listed = [word for gap in gaps for word in words_of(gap[:19].replace(" ", ""))]
+    assert sorted(listed) == [word for word in range(65536) if word not in winners], text
+
+
+def compare_rejection(text):
+    Path("cpu.isa").write_text(text)
+    patterns = {pattern.name: pattern for pattern in map(Pattern, text.splitlines())}
+    ended = subprocess.run([PROGRAM, "generate", "cpu.isa"], capture_output=True, text=True)
+    assert (ended.returncode, ended.stdout) == (1, ""), text
+    found = re.search(r"'(\w+)' overlaps '(\w+)'.* both match (0x\w+)", ended.stderr)
+    a, b = patterns[found[1]], patterns[found[2]]
+    assert clash(a, b) and int(found[3], 16) in a.words & b.words, text
+
+
+def random_line(rng, name, parent):
+    """Fixes a few more bits than `parent`, and scatters two fields over most of the rest."""
+    slots = [slot if slot in ("0", "1") else "-" for slot in parent]
+    start = rng.choice([0, 0, 4, 12])
+    for at in [*range(start, start + rng.randint(0, 4)), *rng.sample(range(16), rng.randint(0, 2))]:
+        if slots[at] == "-":
+            slots[at] = rng.choice("01")
+    unused_bits = {"x": list(range(16)), "y": rng.sample(range(32), 16)}
+    owners = {at: rng.choice("xxy-") for at in reversed(range(16)) if slots[at] == "-"}
+    for at, owner in owners.items():
+        if owner != "-":
+            slots[at] = f"{owner}[{unused_bits[owner].pop(0)}]"
+    signed = [field for field in "xy" if field in owners.values() and rng.random() < 0.5]
+    return " ".join([name, *slots, *(["signed", *signed] if signed else [])]) + "\n"
+
+
+def compare_random(seed):
+    rng = random.Random(seed)
+    lines, patterns, clashing = [], [], []
+    for number in range(80):
+        parent = rng.choice(patterns).slots if patterns and rng.random() < 0.4 else "-" * 16
+        line = random_line(rng, f"p{number}", parent)
+        pattern = Pattern(line)
+        if any(clash(pattern, other) for other in patterns):
+            clashing.append(line)
+        elif len(pattern.words) <= 8192 or seed % 4 == 0:  # Most sets leave some words illegal.
+            lines.append(line)
+            patterns.append(pattern)
+    rng.shuffle(lines)
+    compare("".join(lines))
+    for line in clashing[:5]:
+        compare_rejection("".join([*lines, line]))
+
+
+if not shutil.which("cc"):
+    Path(os.environ["SKIP_FILE"]).write_text("there's no C compiler")
+    sys.exit(0)
+
+compare((EXAMPLES / "pixie.isa").read_text())
+compare("")
+compare("illegal word:16 signed word\n")
+compare("a 00 x[31:18]\nb 01 x[31:18] signed x\nc 10 y[31] y[12:0] signed y\nd 11 z[0] x[13:1]\n")
+for seed in range(12):
+    compare_random(seed)
