@@ -45,6 +45,17 @@ pub fn Encoding.is_within(self, outer: Encoding) -> Bool {
   outer.matches(@bits) and outer.matches(@bits | ~@mask)
 }
 
+// Lists each value that `word & group` has among the words that it matches.
+pub fn Encoding.settings_of(self, group: u16) -> List<u16> {
+  var settings: List<u16> = [@bits & group]
+  for bit in 0..word_size {
+    place = (u16(1) << bit) & group & ~@mask
+    if place != 0 { settings.append(settings.map(setting => setting | place)) }
+  }
+
+  settings
+}
+
 // How many words it matches.
 pub fn Encoding.size(self) -> Int { 1 << (~@mask).count_ones() }
 

@@ -18,4 +18,5 @@ test "an encoding is within one that fixes only some of its bits" {
   expect not opcode_two.is_within(odd) and not any_word.is_within(odd)
 }
 
+expect opcode_two.settings_of(0x3801) == [0x2000, 0x2001, 0x2800, 0x2801]
 expect opcode_two.with_bit(3, true).diagram() == "0010 ---- ---- 1---"

@@ -1,5 +1,5 @@
 // Nested switches that find a word's pattern.
-import ./encoding { Encoding, WordBit, busiest_bit }
+import ./encoding { Encoding, WordBit, busiest_bit, word_size }
 import ./instruction_set { InstructionSet }
 
 // An answer is the index of a pattern, or none for an illegal word.
@@ -48,25 +48,16 @@ pub fn build(set: InstructionSet) -> Node {
 }
 
 fn build_node(candidates: [Candidate], untested: u16) -> Node {
-  group = choose_group(candidates.map(each => each.encoding), untested)
-    else return :answer(most_specific(candidates))
+  group = choose_group(candidates, untested) else return :answer(most_specific(candidates))
   remaining = untested & ~group
   shift = group.trailing_zeros()
 
   // A candidate that ignores the group goes into every case. That's how a general pattern catches
   // the words that turn out not to be its special cases.
-  var indifferent = List<Candidate>(), by_key = Map<u16, List<Candidate>>()
-  for candidate in candidates {
-    if candidate.encoding.mask & group == 0 {
-      indifferent.push(candidate)
-    } else {
-      by_key.get_or_insert((candidate.encoding.bits & group) >> shift, []).push(candidate)
-    }
-  }
-
+  indifferent = candidates.filter(each => each.encoding.mask & group == 0)
   var cases = List<Case>()
-  for key, keyed in by_key {
-    cases.push(Case { key, body: build_node(keyed + copy indifferent, remaining) })
+  for bits, keyed in split_by(group, candidates) {
+    cases.push(Case { key: bits >> shift, body: build_node(keyed + copy indifferent, remaining) })
   }
 
   cases.sort_by(case => case.key)
@@ -81,17 +72,52 @@ fn build_node(candidates: [Candidate], untested: u16) -> Node {
   :switch(Switch { shift, mask: group >> shift, cases, otherwise })
 }
 
-// Chooses the bits to switch on next: the untested bit that the most encodings fix, together with
-// every other that just the same ones fix. So each encoding fixes all of the group or none of it.
-// Returns none if there's nothing left to test.
-fn choose_group(encodings: [Encoding], untested: u16) -> u16? {
-  bit = try busiest_bit(encodings, untested)
-  var group = untested
-  for encoding in encodings {
-    group &= if encoding.fixes(bit) { encoding.mask } else { ~encoding.mask }
+// Files each candidate that fixes any of the group under every setting of the group that it allows.
+fn split_by(group: u16, candidates: [Candidate]) -> Map<u16, List<Candidate>> {
+  var by_bits = Map<u16, List<Candidate>>()
+  for candidate in candidates {
+    if candidate.encoding.mask & group == 0 { continue }
+    for bits in candidate.encoding.settings_of(group) {
+      by_bits.get_or_insert(bits, []).push(candidate)
+    }
   }
 
-  group
+  by_bits
+}
+
+// Chooses the bits to switch on next, or returns none if there's nothing left to test. It starts
+// with the bit that the most candidates fix, together with every other that just the same ones fix.
+fn choose_group(candidates: [Candidate], untested: u16) -> u16? {
+  encodings = candidates.map(each => each.encoding)
+  busiest = try busiest_bit(encodings, untested)
+  var group = untested
+  for each in encodings {
+    group &= if each.fixes(busiest) { each.mask } else { ~each.mask }
+  }
+
+  loop {
+    group |= u16(1) << (neighbor_to_add(group, candidates, untested) else return group)
+  }
+}
+
+// Finds a bit beside the group that at least three quarters of its cases would go on to test.
+// Without this, one short opcode would split the switch for all the longer ones into two levels.
+fn neighbor_to_add(group: u16, candidates: [Candidate], untested: u16) -> WordBit? {
+  neighbors = ((group <<% 1) | (group >> 1)) & untested & ~group
+  cases = split_by(group, candidates)
+  for bit in reverse 0..word_size {
+    if (neighbors >> bit) & 1 == 0 { continue }
+
+    // Such a candidate would need a case for every setting of the group.
+    if candidates.any(each => each.encoding.mask & group == 0 and each.encoding.fixes(bit)) {
+      continue
+    }
+
+    testing = cases.count((_, keyed) => keyed.all(each => each.encoding.fixes(bit)))
+    if 4 * testing >= 3 * cases.size { return bit }
+  }
+
+  none
 }
 
 // By now every candidate matches the word. They're nested, so the innermost fixes the most bits.

@@ -19,6 +19,17 @@ test "bits that the same patterns fix are tested in one switch" {
   expect switch.cases.map(case => case.key) == [0x0001, 0x2000, 0xA000]
 }
 
+test "one short opcode doesn't split the switch for the longer ones" {
+  set = set_of(["a 000 x:13", "b 001 x:13", "c 010 x:13", "d 101 x:13", "jump 11 x:14"])
+  expect build(set).switch_count() == 1
+  expect names_of(set, [0x6000, 0xA000, 0xC000, 0xE000]) == ["illegal", "d", "jump", "jump"]
+}
+
+test "a few long opcodes don't widen the switch for the shorter ones" {
+  tree = build(set_of(["a 000 x:13", "b 001 x:13", "c 01 x:14", "d 10 x:14", "e 11 x:14"]))
+  expect tree is :switch(switch) and switch.mask == 0x3
+}
+
 test "patterns are told apart even if no bit is fixed in them all" {
   set = set_of(["a 01- x:13", "b -01 x:13", "c 1-0 x:13"])
   expect names_of(set, [0x0000, 0x2000, 0x4000, 0x6000, 0x8000, 0xA000, 0xC000, 0xE000])
