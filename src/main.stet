@@ -51,6 +51,10 @@ fn generate_and_warn(set: InstructionSet, file: cli.File) -> Decoder {
 }
 
 fn run(command: Command) {
+  // A decoder is written only after the check of every word has passed.
+  claim before io.save_or_print(_, _) { decoder.generate returned _ }
+  claim never uses files except [files.read, io.save_or_print]
+
   file = command.patterns_file()
   set = InstructionSet(parser.parse(io.read_text(file.path())))
   match command {
