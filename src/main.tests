@@ -11,7 +11,8 @@ const two_patterns = "nop 0000 0000 0000 0000\nany 0000 ---- ---- ----\n"
 test "check sums up the patterns" with scenarios {
   with_patterns(two_patterns, () => {
     expect run_command("check cpu.isa") == CommandResult {
-      stdout: "2 patterns in 2 switches, nested 2 deep\nall 65,536 words checked: 4,096 legal, 61,440 illegal\n",
+      stdout: "2 patterns in 2 switches, nested 2 deep\n"
+        + "all 65,536 words checked: 4,096 legal, 61,440 illegal\n",
     }
   })
 }

@@ -6,12 +6,9 @@ pub fn summary(checked: Decoder, gaps: [Encoding]) -> Text {
   patterns = checked.patterns.size.with_noun("pattern", "patterns")
   switches = checked.tree.switch_count().with_noun("switch", "switches")
   illegal = gaps.sum(gap => gap.size())
-  legal = word_count - illegal
-  """
-    {patterns} in {switches}, nested {checked.tree.depth()} deep
-    all {word_count.with_commas()} words checked: {legal.with_commas()} legal, {illegal.with_commas()} illegal
-
-    """
+  tally = "{(word_count - illegal).with_commas()} legal, {illegal.with_commas()} illegal"
+  "{patterns} in {switches}, nested {checked.tree.depth()} deep\n"
+    + "all {word_count.with_commas()} words checked: {tally}\n"
 }
 
 pub fn gap_list(gaps: [Encoding]) -> Text {
