@@ -16,3 +16,19 @@
 5. The list of unused encodings has every illegal word once, and no other word.
 6. No decoder is written until all 65,536 words have been checked against my patterns. A run that
    fails leaves my patterns and my previous decoder as they were.
+
+## Other rules
+- An instruction's name is an ASCII letter, and then letters, digits, `_` or `.`. Its constant is in
+  capitals with `_` for `.`, and two names that give the same constant are refused.
+- A field's name has no `.`, and can't be `op`, a keyword of C or C++, a name from stdint.h or a
+  common macro such as `NULL`.
+- A range runs from high to low. `x[0:2]` is refused as a likely slip, and `x[0|1|2]` reverses bits.
+- No bit of a field's value may be given twice.
+- A line gets one error at most. Overlaps are reported once every line can be read, each on the later
+  pattern's line, with the first pattern that it clashes with and the lowest word that they share.
+- A pattern that its special cases cover entirely is accepted, with a warning from `generate` and
+  `check`.
+- A file with no patterns is accepted, and every word is illegal.
+- Fields of the same name share one member of the struct. It's an `int32_t`, or an `int64_t` if an
+  unsigned one has bit 31. It's 0 for an instruction that doesn't have the field.
+- `generate` prints the header unless it's given `-o`, which may not name the pattern file.
