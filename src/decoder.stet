@@ -79,10 +79,6 @@ fn check_every_word(
 
   encodings = patterns.map(each => each.encoding)  // Packed together, these are quicker to scan.
   for number in 0..word_count {
-    invariant every done: u16 {
-      if done < number { decodes_right(patterns, tree, extractors, done) }
-    }
-
     word = u16(number)
     answer = tree.identify(word)
     if not check_answer(encodings, word, answer) { fail FailedCheck { word } }

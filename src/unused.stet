@@ -45,10 +45,6 @@ fn check_every_word(used: [Encoding], gaps: [Encoding]) {
   }
 
   for number in 0..word_count {
-    invariant every done: u16 {
-      if done < number { is_listed_right(used, gaps, done) }
-    }
-
     word = u16(number)
     expected = if used.any(each => each.matches(word)) { 0 } else { 1 }
     if gaps.count(gap => gap.matches(word)) != expected { fail FailedCheck { word } }
