@@ -24,6 +24,12 @@ pub fn Encoding.with_bit(self, bit: WordBit, is_set: Bool) -> Encoding {
 // Returns the lowest word that both match.
 pub fn Encoding.shared_word(self, other: Encoding) -> u16? {
   claim if result is some(word) { @matches(word) and other.matches(word) }
+  claim if result is some(lowest) {
+    every word: u16 {
+      if @matches(word) and other.matches(word) { lowest <= word }
+    }
+  }
+
   claim if result is none {
     every word: u16 { not (@matches(word) and other.matches(word)) }
   }

@@ -39,7 +39,19 @@ test "patterns with the same fixed bits are rejected, whatever their fields" {
   ]
 }
 
-test "a pattern that clashes with several is reported once" {
+test "a pattern that clashes with several is reported once, with the first of them" {
+  expect overlaps_in([add, move, "last 0001 rd:4 rs:4 1111", "wide 0001 0011 1111 rt:4", discard])
+    == [
+      "4: 'wide' overlaps 'move' on line 2, and neither lies inside the other: "
+        + "both match 0x13F0 (0001 0011 1111 0000)",
+      "5: 'discard' overlaps 'move' on line 2, and neither lies inside the other: "
+        + "both match 0x1000 (0001 0000 0000 0000)",
+    ]
+}
+
+test "a clash with a pattern that's itself rejected is reported too" {
   expect overlaps_in([move, discard, "third 0001 rd:4 1111 rt:4"]).map(m => m.cut(':').0)
     == ["2", "3"]
+  expect overlaps_in([move, discard, "third 0001 rd:4 rs:4 1111"]).map(m => m.cut(',').0)
+    == ["2: 'discard' overlaps 'move' on line 1", "3: 'third' overlaps 'discard' on line 2"]
 }

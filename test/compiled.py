@@ -98,12 +98,22 @@ def compare(text):
 
 def compare_rejection(text):
     Path("cpu.isa").write_text(text)
-    patterns = {pattern.name: pattern for pattern in map(Pattern, text.splitlines())}
+    patterns = [Pattern(line) for line in text.splitlines()]
+    expected = []
+    for at, later in enumerate(patterns):
+        if earlier := next((other for other in patterns[:at] if clash(other, later)), None):
+            same = earlier.words == later.words
+            why = "they have the same fixed bits" if same else "neither lies inside the other"
+            word = min(earlier.words & later.words)
+            binary = f"{word:019_b}".replace("_", " ")
+            expected.append(
+                f"cpu.isa:{at + 1}: error: '{later.name}' overlaps '{earlier.name}' on line "
+                f"{patterns.index(earlier) + 1}, and {why}: both match 0x{word:04X} ({binary})"
+            )
+
     ended = subprocess.run([PROGRAM, "generate", "cpu.isa"], capture_output=True, text=True)
     assert (ended.returncode, ended.stdout) == (1, ""), text
-    found = re.search(r"'(\w+)' overlaps '(\w+)'.* both match (0x\w+)", ended.stderr)
-    a, b = patterns[found[1]], patterns[found[2]]
-    assert clash(a, b) and int(found[3], 16) in a.words & b.words, text
+    assert ended.stderr.splitlines() == expected, f"{ended.stderr}for:\n{text}"
 
 
 def random_line(rng, name, parent):
@@ -138,6 +148,8 @@ def compare_random(seed):
     compare("".join(lines))
     for line in clashing[:5]:
         compare_rejection("".join([*lines, line]))
+    if clashing:
+        compare_rejection("".join(rng.sample(lines + clashing, len(lines + clashing))))
 
 
 if not shutil.which("cc"):
