@@ -54,15 +54,47 @@ pub fn generate(set: InstructionSet) -> Decoder {
   check_every_word(set.patterns, switch_tree.build(set), extractors)
 }
 
+// Each of its words also matches one of its special cases.
+pub spec fn is_covered(general: Pattern, patterns: [Pattern]) -> Bool {
+  every word: u16 {
+    if general.encoding.matches(word) {
+      any special in patterns {
+        special.encoding.matches(word) and lies_strictly_inside(special.encoding, general.encoding)
+      }
+    }
+  }
+}
+
+pub proof fn covered_means_never_chosen(decoder: Decoder) {
+  claim every at, each in decoder.patterns {
+    is_covered(each, decoder.patterns) == every word: u16 { decoder.tree.identify(word) != at }
+  }
+}
+
 // Returns the patterns that no word decodes to, because their special cases cover them entirely.
 pub fn Decoder.hidden_patterns(self) -> List<Pattern> {
+  claim result == @patterns.filter(each => is_covered(each, @patterns))
+
   var is_chosen = List.filled(@patterns.size, false)
   for word in 0..word_count {
+    invariant is_chosen.size == @patterns.size
+    invariant every at in 0..@patterns.size {
+      is_chosen[at] == any done: u16 { done < word and @tree.identify(done) == at }
+    }
+
     if @tree.identify(u16(word)) is some(at) { is_chosen[at] = true }
+  }
+
+  proof covered_means_never_chosen(self)
+
+  prove every at in 0..@patterns.size {
+    is_chosen[at] == any word: u16 { @tree.identify(word) == at }
   }
 
   var hidden = List<Pattern>()
   for at, each in @patterns {
+    invariant hidden == @patterns[..at].filter(done => is_covered(done, @patterns))
+
     if not is_chosen[at] { hidden.push(each) }
   }
 

@@ -48,3 +48,16 @@ test "the decoder for any accepted set passes the check" (sprouts: List<Sprout>)
   set = grow_set(sprouts)
   expect generate(set).patterns == set.patterns
 }
+
+test "a pattern is hidden only if its special cases leave it no word" {
+  general_ones: List<Str> = ["any x:16", "pair 1111 1111 1111 111 x:1"]
+  (special_ones, names) = each(
+    (List<Str>(), List<Text>()),
+    (["even 1111 1111 1111 1110"], []),
+    (["odd 1111 1111 1111 1111"], []),
+    (["even 1111 1111 1111 1110", "odd 1111 1111 1111 1111"], ["pair"]),
+    (["low 0 x:15", "high 1 x:15", "even 1111 1111 1111 1110"], ["any"]),
+  )
+  set = set_of(special_ones + general_ones)
+  expect generate(set).hidden_patterns().map(each => each.name) == names
+}

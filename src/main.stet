@@ -6,7 +6,7 @@ import ./decoder { Decoder, FailedCheck }
 import ./encoding { show_word }
 import ./instruction_set { InstructionSet }
 import ./parser
-import ./pattern { Rejected }
+import ./pattern { Pattern, Rejected }
 import ./report
 import ./unused
 
@@ -40,13 +40,20 @@ fn Command.patterns_file(self) -> cli.File {
   }
 }
 
+fn warning(file: cli.File, hidden: Pattern) -> Text {
+  message = "no word decodes to '{hidden.name}', because its special cases cover it"
+  "{file.text()}:{hidden.line}: warning: {message}"
+}
+
 fn generate_and_warn(set: InstructionSet, file: cli.File) -> Decoder {
-  checked = decoder.generate(set)
-  for hidden in checked.hidden_patterns() {
-    message = "no word decodes to '{hidden.name}', because its special cases cover it"
-    io.print_error("{file.text()}:{hidden.line}: warning: {message}")
+  claim if succeeds {
+    hidden = result.hidden_patterns()
+    io.print_error.calls.size == hidden.size
+      and every each in hidden { io.print_error(warning(file, each)) called }
   }
 
+  checked = decoder.generate(set)
+  for hidden in checked.hidden_patterns() { io.print_error(warning(file, hidden)) }
   checked
 }
 

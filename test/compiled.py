@@ -68,7 +68,12 @@ def compare(text):
     for pattern in sorted(patterns, key=lambda pattern: -len(pattern.words)):
         winners.update(dict.fromkeys(pattern.words, pattern))
 
-    run(PROGRAM, "generate", "cpu.isa", "-o", "cpu.h")
+    command = [PROGRAM, "generate", "cpu.isa", "-o", "cpu.h"]
+    warnings = subprocess.run(command, check=True, capture_output=True, text=True).stderr
+    chosen = set(winners.values())
+    hidden = [pattern.name for pattern in patterns if pattern not in chosen]
+    assert [line.split("'")[1] for line in warnings.splitlines()] == hidden, warnings + text
+
     prints = "".join(f'printf(" %lld", (long long)in.{field});' for field in fields)
     Path("all.c").write_text(f"""
         #include <stdio.h>
@@ -158,6 +163,7 @@ if not shutil.which("cc"):
 
 compare((EXAMPLES / "pixie.isa").read_text())
 compare("")
+compare("any x:16\nlow 0 x:15\nhigh 1 x:15\neven 1 x:14 0\nodd 1 x:14 1\n")
 compare("illegal word:16 signed word\n")
 compare("a 00 x[31:18]\nb 01 x[31:18] signed x\nc 10 y[31] y[12:0] signed y\nd 11 z[0] x[13:1]\n")
 for seed in range(12):
