@@ -1,4 +1,6 @@
 // A named number that's stored in some of a word's bits.
+part proofs/field
+
 import ./encoding { WordBit }
 
 pub const max_value_bit = 31
@@ -10,7 +12,26 @@ pub type ValueBit = Int where 0 <= it <= max_value_bit
 pub data FieldBit { word_bit: WordBit, value_bit: ValueBit }
 
 // The value's other bits are zero, apart from those above the sign of a signed field.
-pub data Field { name: Text, is_signed: Bool, bits: List<FieldBit> } where bits.size > 0
+pub data Field { name: Text, is_signed: Bool, bits: List<FieldBit> }
+  where bits.size > 0 and has_no_repeat(bits)
+
+// No bit of the value is given twice.
+pub spec fn are_distinct(bits: [FieldBit]) -> Bool { bits.all_distinct(bit => bit.value_bit) }
+
+fn has_no_repeat(bits: [FieldBit]) -> Bool {
+  claim result == are_distinct(bits)
+
+  every at in 0..bits.size {
+    every earlier in 0..at { bits[earlier].value_bit != bits[at].value_bit }
+  }
+}
+
+// One of these bits is for this position in the value, and it's 1 in the word.
+pub spec fn sets_bit(bits: [FieldBit], word: u16, position: Int) -> Bool {
+  any bit in bits {
+    bit.value_bit == position and (word >> bit.word_bit) & 1 == 1
+  }
+}
 
 // The value's highest bit, which is the sign if the field has one.
 pub fn Field.top_bit(self) -> ValueBit {
@@ -25,6 +46,22 @@ pub fn Field.top_bit(self) -> ValueBit {
 // What the field means: each bit is worth its power of two, and a sign bit counts against the rest.
 // The generated shifts and masks are checked against this, so it must not share their code.
 pub fn Field.value(self, word: u16) -> Int {
+  // These say the same of the number's binary digits, in two's complement.
+  claim every position in 0..=@top_bit() {
+    ((result >> position) & 1 == 1) == sets_bit(@bits, word, position)
+  }
+
+  claim result >> (@top_bit() + 1)
+    == if @is_signed and sets_bit(@bits, word, @top_bit()) { -1 } else { 0 }
+  claim never panics
+
+  proof value_is_gathered(self, word)
+  proof pigeonhole_in_range(@bits, bit => bit.value_bit, 0, max_value_bit + 1)
+  prove @bits.size <= 32
+  prove every bit in @bits {
+    0 <= Int((word >> bit.word_bit) & 1) << bit.value_bit <= 1 << 31
+  }
+
   top = @top_bit()
   @bits.sum(bit => {
     worth = Int((word >> bit.word_bit) & 1) << bit.value_bit
