@@ -1,6 +1,10 @@
 // Turns a field's bits into shifts and masks.
+part proofs/extractor
+
 import ./encoding { word_size }
-import ./field { Field, ValueBit, max_value_bit }
+import ./field {
+  Field, FieldBit, ValueBit, extended, gathered, max_value_bit, placed, value_extends_gathered,
+}
 
 // How far bits move to the right. If it's negative, they move to the left.
 pub type Shift = Int where -max_value_bit <= it < word_size
@@ -13,18 +17,41 @@ pub data Extractor { name: Text, moves: List<Move>, sign_bit: ValueBit? }
 
 // Bits that travel the same distance share a move, whether or not they're next to each other.
 pub fn Extractor.new(field: Field) -> Extractor {
+  claim result.name == field.name
+  claim every word: u16 { result.apply(word) == field.value(word) }
+
   var moves = List<Move>()
-  for bit in field.bits {
+  for done, bit in field.bits {
+    invariant every word: u16 { joined(moves, word) == gathered(field.bits[..done], word) }
+
+    spec before = moves
     shift = bit.word_bit - bit.value_bit
     mask = u32(1) << bit.value_bit
     if moves.find_where(move => move.shift == shift) is some(at) {
       moves[at].mask |= mask
+      prove every word: u16 {
+        joined(moves, word) == joined(before, word) | placed(bit, word)
+      } by {
+        wider_move(before[at], moves[at], bit, word)
+        joined_with(before, at, moves[at], placed(bit, word), word)
+      }
     } else {
       moves.push(Move { shift, mask })
+      prove every word: u16 {
+        joined(moves, word) == joined(before, word) | placed(bit, word)
+      } by {
+        new_move(Move { shift, mask }, bit, word)
+      }
     }
   }
 
   sign_bit = if field.is_signed { field.top_bit() } else { none }
+  prove every word: u16 {
+    field.value(word) == extended(joined(moves, word), field.is_signed, field.top_bit())
+  } by {
+    value_extends_gathered(field, word)
+  }
+
   Extractor { name: field.name, moves, sign_bit }
 }
 
@@ -35,8 +62,17 @@ fn Move.apply(self, word: u16) -> u32 {
 
 // Works out the value, as the generated code does.
 pub fn Extractor.apply(self, word: u16) -> Int {
+  claim result == extended(joined(@moves, word), @sign_bit is not none, @sign_bit else 0)
+  claim never panics
+
   var bits: u32 = 0
-  for move in @moves { bits |= move.apply(word) }
+  for done, move in @moves {
+    invariant bits == joined(@moves[..done], word)
+
+    bits |= move.apply(word)
+  }
+
+  proof flip_extends(bits, @sign_bit else 0)
   sign = u32(1) << (@sign_bit else return Int(bits))
   Int(bits ^ sign) - Int(sign)
 }

@@ -110,3 +110,9 @@ proof fn value_is_gathered(field: Field, word: u16) {
     extended_digits(gathered(field.bits, word), field.is_signed, top, position)
   }
 }
+
+pub proof fn value_extends_gathered(field: Field, word: u16) {
+  claim field.value(word) == extended(gathered(field.bits, word), field.is_signed, field.top_bit())
+
+  value_is_gathered(field, word)
+}
