@@ -13,6 +13,11 @@ pub const any_word = Encoding { mask: 0, bits: 0 }
 
 pub fn Encoding.matches(self, word: u16) -> Bool { word & @mask == @bits }
 
+// It matches the word, if only the bits in `among` are compared.
+pub spec fn Encoding.agrees(self, word: u16, among: u16) -> Bool {
+  (word ^ @bits) & @mask & among == 0
+}
+
 pub fn Encoding.fixes(self, bit: WordBit) -> Bool { (@mask >> bit) & 1 == 1 }
 
 // Narrows the set to the words that have this value at a bit that was free.
@@ -68,8 +73,18 @@ pub fn Encoding.size(self) -> Int { 1 << (~@mask).count_ones() }
 // Of the bits in `among`, returns the one that the most encodings fix, and the highest in a tie.
 // Returns none if they fix none of those bits.
 pub fn busiest_bit(encodings: [Encoding], among: u16) -> WordBit? {
+  claim if result is some(bit) { (among >> bit) & 1 == 1 }
+  claim if result is none {
+    every encoding in encodings { encoding.mask & among == 0 }
+  }
+
   var busiest: WordBit? = none, most = 0
   for bit in reverse 0..word_size {
+    invariant if busiest is some(found) { (among >> found) & 1 == 1 }
+    invariant if busiest is none {
+      most == 0 and every encoding in encodings { u32(encoding.mask & among) >> bit == 0 }
+    }
+
     if (among >> bit) & 1 == 0 { continue }
     count = encodings.count(encoding => encoding.fixes(bit))
     if count > most {
