@@ -1,5 +1,7 @@
 // Sets of sixteen-bit words that are described by fixing some bits and leaving the rest free.
 
+part proofs/encoding
+
 pub const word_size = 16
 pub const word_count = 65_536
 
@@ -58,10 +60,25 @@ pub fn Encoding.is_within(self, outer: Encoding) -> Bool {
 
 // Lists each value that `word & group` has among the words that it matches.
 pub fn Encoding.settings_of(self, group: u16) -> List<u16> {
+  claim every bits: u16 {
+    result.has(bits) == (bits & ~group == 0 and @agrees(bits, group))
+  }
+
   var settings: List<u16> = [@bits & group]
   for bit in 0..word_size {
+    invariant every bits: u16 { settings.has(bits) == @is_setting(bits, group, bit) }
+
     place = (u16(1) << bit) & group & ~@mask
+    spec before = settings
     if place != 0 { settings.append(settings.map(setting => setting | place)) }
+    prove every bits: u16 { settings.has(bits) == @is_setting(bits, group, bit + 1) } by {
+      one_more_free_bit(self, bits, group, bit)
+      prove every setting in before { @is_setting(setting | place, group, bit + 1) } by {
+        one_more_free_bit(self, setting, group, bit)
+      }
+
+      prove if before.has(bits & ~place) { settings.has((bits & ~place) | place) }
+    }
   }
 
   settings

@@ -72,12 +72,45 @@ fn build_node(candidates: [Candidate], untested: u16) -> Node {
   :switch(Switch { shift, mask: group >> shift, cases, otherwise })
 }
 
+spec fn Candidate.needs_case(self, group: u16, bits: u16) -> Bool {
+  @encoding.mask & group != 0 and bits & ~group == 0 and @encoding.agrees(bits, group)
+}
+
+spec fn is_filed(by_bits: Map<u16, List<Candidate>>, bits: u16, candidate: Candidate) -> Bool {
+  by_bits.get(bits) is some(keyed) and keyed.has(candidate)
+}
+
 // Files each candidate that fixes any of the group under every setting of the group that it allows.
 fn split_by(group: u16, candidates: [Candidate]) -> Map<u16, List<Candidate>> {
+  claim every bits, _ in result { bits & ~group == 0 }
+  claim every bits: u16 {
+    every each: Candidate {
+      is_filed(result, bits, each) == (candidates.has(each) and each.needs_case(group, bits))
+    }
+  }
+
   var by_bits = Map<u16, List<Candidate>>()
-  for candidate in candidates {
+  for done, candidate in candidates {
+    invariant every bits, _ in by_bits { bits & ~group == 0 }
+    invariant every bits: u16 {
+      every each: Candidate {
+        is_filed(by_bits, bits, each)
+          == (candidates[..done].has(each) and each.needs_case(group, bits))
+      }
+    }
+
     if candidate.encoding.mask & group == 0 { continue }
-    for bits in candidate.encoding.settings_of(group) {
+    spec before = by_bits
+    settings = candidate.encoding.settings_of(group)
+    for filed, bits in settings {
+      invariant every key, _ in by_bits { key & ~group == 0 }
+      invariant every key: u16 {
+        every each: Candidate {
+          is_filed(by_bits, key, each)
+            == (is_filed(before, key, each) or each == candidate and settings[..filed].has(key))
+        }
+      }
+
       by_bits.get_or_insert(bits, []).push(candidate)
     }
   }
@@ -88,14 +121,26 @@ fn split_by(group: u16, candidates: [Candidate]) -> Map<u16, List<Candidate>> {
 // Chooses the bits to switch on next, or returns none if there's nothing left to test. It starts
 // with the bit that the most candidates fix, together with every other that just the same ones fix.
 fn choose_group(candidates: [Candidate], untested: u16) -> u16? {
+  claim if result is some(chosen) { chosen != 0 and chosen & ~untested == 0 }
+  claim if result is none {
+    every each in candidates { each.encoding.mask & untested == 0 }
+  }
+
+  claim terminates
+
   encodings = candidates.map(each => each.encoding)
   busiest = try busiest_bit(encodings, untested)
   var group = untested
   for each in encodings {
+    invariant (group >> busiest) & 1 == 1 and group & ~untested == 0
+
     group &= if each.fixes(busiest) { each.mask } else { ~each.mask }
   }
 
   loop {
+    invariant group != 0 and group & ~untested == 0
+    decreases 0xFFFF - group
+
     group |= u16(1) << (neighbor_to_add(group, candidates, untested) else return group)
   }
 }
@@ -103,6 +148,8 @@ fn choose_group(candidates: [Candidate], untested: u16) -> u16? {
 // Finds a bit beside the group that at least three quarters of its cases would go on to test.
 // Without this, one short opcode would split the switch for all the longer ones into two levels.
 fn neighbor_to_add(group: u16, candidates: [Candidate], untested: u16) -> WordBit? {
+  claim if result is some(bit) { ((untested & ~group) >> bit) & 1 == 1 }
+
   neighbors = ((group <<% 1) | (group >> 1)) & untested & ~group
   cases = split_by(group, candidates)
   for bit in reverse 0..word_size {
@@ -122,5 +169,14 @@ fn neighbor_to_add(group: u16, candidates: [Candidate], untested: u16) -> WordBi
 
 // By now every candidate matches the word. They're nested, so the innermost fixes the most bits.
 fn most_specific(candidates: [Candidate]) -> Size? {
+  claim (result is none) == candidates.is_empty()
+  claim if result is some(index) {
+    any chosen in candidates {
+      chosen.index == index and every other in candidates {
+        other.encoding.mask.count_ones() <= chosen.encoding.mask.count_ones()
+      }
+    }
+  }
+
   candidates.max_by(each => each.encoding.mask.count_ones())?.index
 }
