@@ -2,20 +2,9 @@
 import ./encoding { Encoding, word_count }
 import ./extractor { Extractor }
 import ./field { Field }
-import ./instruction_set { InstructionSet, lies_strictly_inside }
+import ./instruction_set { InstructionSet, is_right_answer, lies_strictly_inside }
 import ./pattern { Pattern }
 import ./switch_tree { Node }
-
-// The word is illegal if no pattern matches it. Otherwise the answer is a pattern that matches it,
-// and that lies strictly inside every other one that does.
-spec fn is_right_answer(encodings: [Encoding], word: u16, answer: Size?) -> Bool {
-  at = answer else return every each in encodings { not each.matches(word) }
-  at < encodings.size and encodings[at].matches(word) and every other in 0..encodings.size {
-    if other != at and encodings[other].matches(word) {
-      lies_strictly_inside(encodings[at], encodings[other])
-    }
-  }
-}
 
 spec fn are_right_fields(fields: [Field], word: u16, extractors: [Extractor]) -> Bool {
   extractors.size == fields.size and every at in 0..fields.size {
@@ -29,7 +18,7 @@ spec fn decodes_right(
   extractors: [List<Extractor>],
   word: u16,
 ) -> Bool {
-  answer = tree.identify(word)
+  answer = tree.answer_for(word)
   extractors.size == patterns.size
     and is_right_answer(patterns.map(each => each.encoding), word, answer)
     and if answer is some(at) { are_right_fields(patterns[at].fields, word, extractors[at]) }
@@ -48,7 +37,7 @@ pub type Decoder {
 pub data FailedCheck { word: u16 }
 
 pub fn generate(set: InstructionSet) -> Decoder {
-  claim if succeeds { result.patterns == set.patterns }
+  claim succeeds and result.patterns == set.patterns
 
   extractors = set.patterns.map(each => each.fields.map(field => Extractor(field)))
   check_every_word(set.patterns, switch_tree.build(set), extractors)
@@ -67,7 +56,7 @@ pub spec fn is_covered(general: Pattern, patterns: [Pattern]) -> Bool {
 
 pub proof fn covered_means_never_chosen(decoder: Decoder) {
   claim every at, each in decoder.patterns {
-    is_covered(each, decoder.patterns) == every word: u16 { decoder.tree.identify(word) != at }
+    is_covered(each, decoder.patterns) == every word: u16 { decoder.tree.answer_for(word) != at }
   }
 }
 
@@ -79,7 +68,7 @@ pub fn Decoder.hidden_patterns(self) -> List<Pattern> {
   for word in 0..word_count {
     invariant is_chosen.size == @patterns.size
     invariant every at in 0..@patterns.size {
-      is_chosen[at] == any done: u16 { done < word and @tree.identify(done) == at }
+      is_chosen[at] == any done: u16 { done < word and @tree.answer_for(done) == at }
     }
 
     if @tree.identify(u16(word)) is some(at) { is_chosen[at] = true }
@@ -88,7 +77,7 @@ pub fn Decoder.hidden_patterns(self) -> List<Pattern> {
   proof covered_means_never_chosen(self)
 
   prove every at in 0..@patterns.size {
-    is_chosen[at] == any word: u16 { @tree.identify(word) == at }
+    is_chosen[at] == any word: u16 { @tree.answer_for(word) == at }
   }
 
   var hidden = List<Pattern>()
@@ -107,6 +96,7 @@ fn check_every_word(
   take extractors: List<List<Extractor>>,
 ) -> Decoder {
   require extractors.size == patterns.size
+  claim succeeds == every word: u16 { decodes_right(old patterns, old tree, old extractors, word) }
   claim if succeeds { result.patterns == old patterns }
 
   encodings = patterns.map(each => each.encoding)  // Packed together, these are quicker to scan.

@@ -22,6 +22,17 @@ pub spec fn all_coexist(patterns: [Pattern]) -> Bool {
   }
 }
 
+// The word is illegal if no pattern matches it. Otherwise the answer is a pattern that matches it,
+// and that lies strictly inside every other one that does.
+pub spec fn is_right_answer(encodings: [Encoding], word: u16, answer: Size?) -> Bool {
+  at = answer else return every each in encodings { not each.matches(word) }
+  at < encodings.size and encodings[at].matches(word) and every other in 0..encodings.size {
+    if other != at and encodings[other].matches(word) {
+      lies_strictly_inside(encodings[at], encodings[other])
+    }
+  }
+}
+
 // Patterns that follow the rule, so that no word is ambiguous.
 pub type InstructionSet { pub readonly patterns: List<Pattern> }
   claim all_coexist(@patterns)

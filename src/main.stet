@@ -58,6 +58,8 @@ fn generate_and_warn(set: InstructionSet, file: cli.File) -> Decoder {
 }
 
 fn run(command: Command) {
+  claim never fails FailedCheck
+
   // A decoder is written only after the check of every word has passed.
   claim before io.save_or_print(_, _) { decoder.generate returned _ }
   claim never uses files except [files.read, io.save_or_print]
@@ -78,6 +80,8 @@ fn run(command: Command) {
 }
 
 fn main() -> u8 {
+  claim result != exit_failed_check
+
   options = cli.read<Options>("decodegen") catch e { return cli.report(e) }
   file = options.command.patterns_file()
   run(options.command) catch failure {

@@ -1,16 +1,42 @@
 // Nested switches that find a word's pattern.
-import ./encoding { Encoding, WordBit, busiest_bit, word_size }
-import ./instruction_set { InstructionSet }
+part proofs/switch_tree
+
+import ./encoding { Encoding, WordBit, busiest_bit, inner_fixes_more, word_size }
+import ./instruction_set { InstructionSet, is_right_answer, lies_strictly_inside }
 
 // An answer is the index of a pattern, or none for an illegal word.
 pub type Node = answer(Size?) | switch(Switch)
 
-// Switches on `(word >> shift) & mask`. The cases are in order of their keys.
-pub data Switch { shift: WordBit, mask: u16, cases: List<Case>, otherwise: Node }
+// Switches on `(word >> shift) & mask`.
+pub type Switch {
+  pub readonly shift: WordBit,
+  pub readonly mask: u16,
+  pub readonly cases: List<Case>,
+  pub readonly otherwise: Node,
+}
+  // C doesn't allow two cases with the same key.
+  claim every at in 0..@cases.size {
+    every earlier in 0..at { @cases[earlier].key < @cases[at].key }
+  }
+
 pub data Case { key: u16, body: Node }
+
+// What the switches mean.
+pub spec fn Node.answer_for(self, word: u16) -> Size? {
+  match self {
+    :answer(pattern) => pattern
+    :switch(switch) => {
+      at = switch.cases.find_where(case => case.key == (word >> switch.shift) & switch.mask)
+        else return switch.otherwise.answer_for(word)
+      switch.cases[at].body.answer_for(word)
+    }
+  }
+}
 
 // Runs the switches, as the generated code does.
 pub fn Node.identify(self, word: u16) -> Size? {
+  claim result == @answer_for(word)
+
   match self {
     :answer(pattern) => pattern
     :switch(switch) => {
@@ -39,37 +65,93 @@ pub fn Node.depth(self) -> Int {
 data Candidate { index: Size, encoding: Encoding }
 
 pub fn build(set: InstructionSet) -> Node {
+  claim every word: u16 {
+    is_right_answer(set.patterns.map(each => each.encoding), word, result.answer_for(word))
+  }
+
   var candidates = List<Candidate>()
   for index, pattern in set.patterns {
+    invariant are_numbered(candidates, set.patterns[..index].map(each => each.encoding))
+
     candidates.push(Candidate { index, encoding: pattern.encoding })
   }
 
-  build_node(candidates, 0xFFFF)
+  tree = build_node(candidates, 0xFFFF)
+  prove every word: u16 {
+    is_right_answer(set.patterns.map(each => each.encoding), word, tree.answer_for(word))
+  } by {
+    best_is_right(set, candidates, word, tree.answer_for(word))
+  }
+
+  tree
 }
 
 fn build_node(candidates: [Candidate], untested: u16) -> Node {
-  group = choose_group(candidates, untested) else return :answer(most_specific(candidates))
+  decreases untested
+  claim every word: u16 { is_best(candidates, untested, word, result.answer_for(word)) }
+
+  group = choose_group(candidates, untested) else {
+    answer = most_specific(candidates)
+    proof nothing_left_to_test(candidates, untested, answer)
+    return :answer(answer)
+  }
+
   remaining = untested & ~group
   shift = group.trailing_zeros()
+  proof shift_loses_nothing(group)
 
   // A candidate that ignores the group goes into every case. That's how a general pattern catches
   // the words that turn out not to be its special cases.
   indifferent = candidates.filter(each => each.encoding.mask & group == 0)
+  by_bits = split_by(group, candidates)
   var cases = List<Case>()
-  for bits, keyed in split_by(group, candidates) {
-    cases.push(Case { key: bits >> shift, body: build_node(keyed + copy indifferent, remaining) })
+  for bits, keyed in by_bits {
+    invariant every case in cases { case.is_right(candidates, untested, group) }
+    invariant every case in cases { not _rest.has(case.bits(group)) }
+    invariant cases.all_distinct(case => case.key)
+    invariant every setting, _ in by_bits { _rest.has(setting) or has_case(cases, group, setting) }
+
+    case = Case { key: bits >> shift, body: build_node(keyed + copy indifferent, remaining) }
+    prove every each: Candidate { keyed.has(each) == is_filed(by_bits, bits, each) }
+    proof new_case_is_right(case, candidates, untested, group, bits, keyed, indifferent)
+    cases.push(case)
   }
 
+  spec unsorted = cases
   cases.sort_by(case => case.key)
+  spec sorted = cases
+  proof sorting_keeps_cases(unsorted, sorted, candidates, untested, group)
 
   // If every key has a case, no word is left for a default, so the last case serves as one.
   otherwise = if cases.size == 1 << group.count_ones() {
-    (cases.pop() else panic("a group has at least two keys")).body
+    last = cases.pop() else panic("a group has at least two keys")
+    prove every word: u16 {
+      if not has_case(cases, group, word & group) {
+        is_best(candidates, untested, word, last.body.answer_for(word))
+      }
+    } by {
+      every_key_has_a_case(sorted, group, word)
+    }
+
+    last.body
   } else {
-    build_node(indifferent, remaining)
+    default = build_node(indifferent, remaining)
+    prove every word: u16 {
+      if not has_case(cases, group, word & group) {
+        is_best(candidates, untested, word, default.answer_for(word))
+      }
+    } by {
+      prove not by_bits.has(word & group)
+      prove every each in candidates { not is_filed(by_bits, word & group, each) }
+      narrowed_is_best(candidates, untested, group, indifferent, word, default.answer_for(word))
+    }
+
+    default
   }
 
-  :switch(Switch { shift, mask: group >> shift, cases, otherwise })
+  switch = Switch { shift, mask: group >> shift, cases, otherwise }
+  proof switch_is_best(switch, candidates, untested, group)
+  :switch(switch)
 }
 
 spec fn Candidate.needs_case(self, group: u16, bits: u16) -> Bool {

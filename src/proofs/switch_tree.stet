@@ -1,0 +1,304 @@
+// Each node answers with the best of its candidates, and at the root that's the right answer.
+part of switch_tree
+
+spec fn Candidate.rank(self) -> Int { @encoding.mask.count_ones() }
+
+// Of the candidates that agree with the word's untested bits, the answer is one that fixes the
+// most.
+spec fn is_best(candidates: [Candidate], untested: u16, word: u16, answer: Size?) -> Bool {
+  opaque
+  index = answer else return every each in candidates { not each.encoding.agrees(word, untested) }
+  any chosen in candidates {
+    chosen.index == index and chosen.encoding.agrees(word, untested) and every other in candidates {
+      if other.encoding.agrees(word, untested) { other.rank() <= chosen.rank() }
+    }
+  }
+}
+
+spec fn are_numbered(candidates: [Candidate], encodings: [Encoding]) -> Bool {
+  candidates.size == encodings.size
+    and every at, each in candidates { each.index == at and each.encoding == encodings[at] }
+}
+
+proof fn best_is_right(set: InstructionSet, candidates: [Candidate], word: u16, answer: Size?) {
+  spec encodings = set.patterns.map(each => each.encoding)
+
+  require are_numbered(candidates, encodings), is_best(candidates, 0xFFFF, word, answer)
+
+  claim is_right_answer(encodings, word, answer)
+
+  unfold is_best(candidates, 0xFFFF, word, answer)
+  prove every at, each in encodings {
+    candidates[at].encoding.agrees(word, 0xFFFF) == each.matches(word)
+  }
+
+  if answer is some(at) {
+    prove at < encodings.size and encodings[at].matches(word)
+    prove every other in 0..encodings.size {
+      if other != at and encodings[other].matches(word) {
+        lies_strictly_inside(encodings[at], encodings[other])
+      }
+    } by {
+      prove candidates[other].rank() <= candidates[at].rank()
+      if lies_strictly_inside(encodings[other], encodings[at]) {
+        inner_fixes_more(encodings[other], encodings[at])
+      }
+    }
+  }
+}
+
+proof fn nothing_left_to_test(candidates: [Candidate], untested: u16, answer: Size?) {
+  require every each in candidates { each.encoding.mask & untested == 0 }
+  require is_best(candidates, 0, 0, answer)
+  claim every word: u16 { is_best(candidates, untested, word, answer) } by {
+    unfold is_best(candidates, 0, 0, answer)
+    unfold is_best(candidates, untested, word, answer)
+    prove every each in candidates {
+      each.encoding.agrees(word, untested) and each.encoding.agrees(0, 0)
+    }
+  }
+}
+
+// Once the group has been tested, it's enough to look at the candidates that agree with it.
+proof fn narrowed_is_best(
+  candidates: [Candidate],
+  untested: u16,
+  group: u16,
+  narrowed: [Candidate],
+  word: u16,
+  answer: Size?,
+) {
+  require group & ~untested == 0, is_best(narrowed, untested & ~group, word, answer)
+  require every each: Candidate {
+    narrowed.has(each)
+      == (candidates.has(each)
+        and (each.encoding.mask & group == 0 or each.needs_case(group, word & group)))
+  }
+
+  claim is_best(candidates, untested, word, answer)
+
+  unfold is_best(narrowed, untested & ~group, word, answer)
+  unfold is_best(candidates, untested, word, answer)
+  prove every each in candidates {
+    each.encoding.agrees(word, untested)
+      == (narrowed.has(each) and each.encoding.agrees(word, untested & ~group))
+  } by {
+    agrees_in_two_steps(each, untested, group, word)
+  }
+
+  prove every each in narrowed { candidates.has(each) }
+}
+
+proof fn agrees_in_two_steps(each: Candidate, untested: u16, group: u16, word: u16) {
+  require group & ~untested == 0
+  claim each.encoding.agrees(word, untested)
+    == (each.encoding.agrees(word, untested & ~group)
+      and (each.encoding.mask & group == 0 or each.needs_case(group, word & group))) by bits
+}
+
+// The case's key, moved back to the group's place in the word.
+spec fn Case.bits(self, group: u16) -> u16 { @key <<% (group.trailing_zeros() % word_size) }
+
+spec fn Case.fits(self, group: u16) -> Bool {
+  @key & ~(group >> (group.trailing_zeros() % word_size)) == 0
+}
+
+spec fn Case.is_right(self, candidates: [Candidate], untested: u16, group: u16) -> Bool {
+  @fits(group) and every word: u16 {
+    if word & group == @bits(group) { is_best(candidates, untested, word, @body.answer_for(word)) }
+  }
+}
+
+spec fn has_case(cases: [Case], group: u16, bits: u16) -> Bool {
+  any case in cases { case.bits(group) == bits }
+}
+
+proof fn shift_loses_nothing(group: u16) {
+  require group != 0
+
+  spec shift = group.trailing_zeros()
+  claim shift < word_size and (group >> shift) <<% shift == group by bits
+}
+
+proof fn key_selects_bits(case: Case, group: u16, word: u16) {
+  spec shift = group.trailing_zeros() % word_size
+
+  require case.fits(group)
+
+  claim (case.key == (word >> shift) & (group >> shift))
+    == (word & group == case.bits(group)) by bits
+}
+
+proof fn key_keeps_bits(case: Case, group: u16, bits: u16) {
+  require group != 0, bits & ~group == 0, case.key == bits >> group.trailing_zeros()
+  claim case.fits(group) and case.bits(group) == bits by bits
+}
+
+proof fn new_case_is_right(
+  case: Case,
+  candidates: [Candidate],
+  untested: u16,
+  group: u16,
+  bits: u16,
+  keyed: [Candidate],
+  indifferent: [Candidate],
+) {
+  require group != 0, group & ~untested == 0, bits & ~group == 0
+  require case.key == bits >> group.trailing_zeros()
+  require indifferent == candidates.filter(each => each.encoding.mask & group == 0)
+  require every each: Candidate {
+    keyed.has(each) == (candidates.has(each) and each.needs_case(group, bits))
+  }
+
+  require every word: u16 {
+    is_best(keyed + indifferent, untested & ~group, word, case.body.answer_for(word))
+  }
+
+  claim case.bits(group) == bits and case.is_right(candidates, untested, group)
+
+  key_keeps_bits(case, group, bits)
+  prove every each: Candidate {
+    (keyed + indifferent).has(each)
+      == (candidates.has(each)
+        and (each.encoding.mask & group == 0 or each.needs_case(group, bits)))
+  }
+
+  prove every word: u16 {
+    if word & group == bits {
+      is_best(candidates, untested, word, case.body.answer_for(word))
+    }
+  } by {
+    narrowed_is_best(
+      candidates,
+      untested,
+      group,
+      keyed + indifferent,
+      word,
+      case.body.answer_for(word),
+    )
+  }
+}
+
+proof fn sorting_keeps_cases(
+  unsorted: [Case],
+  sorted: [Case],
+  candidates: [Candidate],
+  untested: u16,
+  group: u16,
+) {
+  require is_permutation(sorted, unsorted), unsorted.all_distinct(case => case.key)
+  require every case in unsorted { case.is_right(candidates, untested, group) }
+  claim sorted.all_distinct(case => case.key)
+  claim every case in sorted { case.is_right(candidates, untested, group) }
+  claim every bits: u16 {
+    has_case(sorted, group, bits) == has_case(unsorted, group, bits)
+  }
+}
+
+proof fn switch_is_best(switch: Switch, candidates: [Candidate], untested: u16, group: u16) {
+  require switch.shift == group.trailing_zeros(), switch.mask == group >> switch.shift
+  require every case in switch.cases { case.is_right(candidates, untested, group) }
+  require every word: u16 {
+    if not has_case(switch.cases, group, word & group) {
+      is_best(candidates, untested, word, switch.otherwise.answer_for(word))
+    }
+  }
+
+  claim every word: u16 {
+    is_best(candidates, untested, word, Node.switch(switch).answer_for(word))
+  } by {
+    prove every case in switch.cases {
+      (case.key == (word >> switch.shift) & switch.mask) == (word & group == case.bits(group))
+    } by {
+      key_selects_bits(case, group, word)
+    }
+  }
+}
+
+// The word's bits that are in the group and below `limit`, packed together into a number.
+spec fn packed(word: u16, group: u16, limit: Int) -> Int {
+  require 0 <= limit <= word_size
+
+  if limit == 0 { return 0 }
+  lower = packed(word, group, limit - 1)
+  if (group >> (limit - 1)) & 1 == 1 { 2 * lower + Int((word >> (limit - 1)) & 1) } else { lower }
+}
+
+spec fn below(bits: u16, limit: Int) -> u16 {
+  require 0 <= limit <= word_size
+
+  bits & u16.wrap((u32(1) <<% limit) -% 1)
+}
+
+proof fn one_more_bit(bits: u16, bit: WordBit) {
+  claim below(bits, bit + 1).count_ones()
+    == below(bits, bit).count_ones() + Int((bits >> bit) & 1) by bits
+  claim (below(bits, bit + 1) == 0) == (below(bits, bit) == 0 and (bits >> bit) & 1 == 0) by bits
+}
+
+proof fn packed_is_small(word: u16, group: u16, limit: Int) {
+  require 0 <= limit <= word_size
+  claim 0 <= packed(word, group, limit) < 1 << below(group, limit).count_ones()
+
+  if limit > 0 {
+    packed_is_small(word, group, limit - 1)
+    one_more_bit(group, limit - 1)
+  }
+}
+
+proof fn packed_loses_nothing(a: u16, b: u16, group: u16, limit: Int) {
+  require 0 <= limit <= word_size, packed(a, group, limit) == packed(b, group, limit)
+  claim below((a ^ b) & group, limit) == 0
+
+  if limit > 0 {
+    packed_loses_nothing(a, b, group, limit - 1)
+    one_more_bit((a ^ b) & group, limit - 1)
+  }
+}
+
+// By the pigeonhole principle, as many different keys as the group has settings are all of them.
+proof fn every_key_has_a_case(cases: [Case], group: u16, word: u16) {
+  require cases.size == 1 << group.count_ones(), cases.all_distinct(case => case.key)
+  require every case in cases { case.fits(group) }
+  claim has_case(cases, group, word & group)
+
+  prove every case in cases { 0 <= packed(case.bits(group), group, word_size) < cases.size } by {
+    packed_is_small(case.bits(group), group, word_size)
+  }
+
+  prove every at in 0..cases.size {
+    every earlier in 0..at {
+      packed(cases[at].bits(group), group, word_size)
+        != packed(cases[earlier].bits(group), group, word_size)
+    }
+  } by {
+    same_packed(cases[at], group, cases[earlier].bits(group))
+    same_packed(cases[earlier], group, cases[earlier].bits(group))
+    key_selects_bits(cases[at], group, cases[earlier].bits(group))
+    key_selects_bits(cases[earlier], group, cases[earlier].bits(group))
+  }
+
+  pigeonhole_in_range(cases, case => packed(case.bits(group), group, word_size), 0, cases.size)
+  packed_is_small(word, group, word_size)
+  prove any case in cases {
+    packed(case.bits(group), group, word_size) == packed(word, group, word_size)
+  }
+
+  prove every case in cases {
+    if packed(case.bits(group), group, word_size) == packed(word, group, word_size) {
+      case.bits(group) == word & group
+    }
+  } by {
+    same_packed(case, group, word)
+  }
+}
+
+proof fn same_packed(case: Case, group: u16, word: u16) {
+  require case.fits(group)
+  claim if packed(case.bits(group), group, word_size) == packed(word, group, word_size) {
+    case.bits(group) == word & group
+  } by {
+    packed_loses_nothing(case.bits(group), word, group, word_size)
+    prove case.bits(group) & ~group == 0 by bits
+  }
+}
