@@ -38,6 +38,8 @@ pub data FailedCheck { word: u16 }
 
 pub fn generate(set: InstructionSet) -> Decoder {
   claim succeeds and result.patterns == set.patterns
+  claim never panics except ["deep recursion"]
+  claim terminates
 
   extractors = set.patterns.map(each => each.fields.map(field => Extractor(field)))
   check_every_word(set.patterns, switch_tree.build(set), extractors)
@@ -63,6 +65,8 @@ pub proof fn covered_means_never_chosen(decoder: Decoder) {
 // Returns the patterns that no word decodes to, because their special cases cover them entirely.
 pub fn Decoder.hidden_patterns(self) -> List<Pattern> {
   claim result == @patterns.filter(each => is_covered(each, @patterns))
+  claim never panics except ["deep recursion"]
+  claim terminates
 
   var is_chosen = List.filled(@patterns.size, false)
   for word in 0..word_count {

@@ -47,6 +47,9 @@ pub fn InstructionSet.new(patterns: [Pattern]) -> InstructionSet {
       and every at, overlap in overlaps { mistakes[at] == overlap.as_mistake(patterns) }
   }
 
+  claim never panics
+  claim terminates
+
   overlaps = find_overlaps(patterns)
   if not overlaps.is_empty() {
     fail Rejected { mistakes: overlaps.map(overlap => overlap.as_mistake(patterns)) }

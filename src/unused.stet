@@ -18,6 +18,8 @@ pub fn find_gaps(patterns: [Pattern]) -> List<Encoding> {
   }
 
   claim succeeds and every at in 1..result.size { result[at - 1].bits <= result[at].bits }
+  claim never panics except ["deep recursion"]
+  claim terminates
 
   used = patterns.map(each => each.encoding)
   gaps = gaps_among(used, 0xFFFF).sorted_by(gap => gap.bits)
