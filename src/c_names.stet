@@ -16,6 +16,9 @@ const limit_prefixes = "INT UINT PTRDIFF_ SIG_ATOMIC_ SIZE_ WCHAR_ WINT_"
 
 // Returns what the name already means in the generated header, if anything.
 pub fn existing_meaning(name: Str) -> Str? {
+  claim never panics
+  claim terminates
+
   if name == "op" { return "the member that holds the instruction" }
   if keywords.words().has(name) { return "a keyword in C or C++" }
   if common_macros.words().has(name) or name.ends_with("_DECODER_H") { return "a macro in C" }

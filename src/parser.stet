@@ -5,9 +5,18 @@ import ./c_names
 import ./encoding { any_word, word_size }
 import ./field { Field, FieldBit, ValueBit, max_value_bit }
 import ./pattern { Mistake, Pattern, Rejected }
+import ./syntax { Written }
 
 // What a pattern says about one bit of the word.
 type Slot = fixed(Bool) | ignored | field_bit(name: Text, value_bit: ValueBit)
+
+spec fn Slot.written(self) -> Written {
+  match self {
+    :fixed(is_set) => if is_set { :one } else { :zero }
+    :ignored => :dash
+    :field_bit(name, value_bit) => :field_bit(name, value_bit)
+  }
+}
 
 type BadLine { message: Text }
 
@@ -95,6 +104,11 @@ fn mark_signed(edit fields: List<Field>, names: [Str]) {
 }
 
 fn parse_part(part: Str) -> List<Slot> {
+  claim succeeds == syntax.is_part(part)
+  claim if succeeds {
+    result.map(slot => slot.written()) == syntax.written_in(part)
+  }
+
   if part.bytes.all(c => c is '0' | '1' | '-') {
     return part.bytes.map(c => if c == '-' { Slot.ignored } else { Slot.fixed(c == '1') })
   }
@@ -110,15 +124,16 @@ fn parse_part(part: Str) -> List<Slot> {
 // Reads NAME:WIDTH or NAME[RANGE|RANGE], and returns the name and the value's bits as they're
 // listed.
 fn parse_field(part: Str) -> (Str, List<ValueBit>) {
-  if part.cut('[') is (name, some(rest)) and is_name(name) {
-    ranges = rest.strip_suffix("]") else fail unreadable(part)
-    var value_bits = List<ValueBit>()
-    for range in ranges.split('|') {
-      (high, low) = range.cut(':')
-      value_bits.append(bits_down(number_in(part, high), number_in(part, low else high), part))
-    }
+  claim succeeds == syntax.is_field(part)
+  claim if succeeds {
+    result.0 == syntax.field_name(part) and result.1 == syntax.positions_of(part)
+  }
 
-    return (name, value_bits)
+  if part.cut('[') is (name, some(rest)) {
+    if not is_name(name) { fail unreadable(part) }
+    ranges = rest.strip_suffix("]") else fail unreadable(part)
+    prove ranges.parts('|') == syntax.ranges_of(part)
+    return (name, parse_ranges(ranges, part))
   }
 
   if part.cut(':') is (name, some(digits)) and is_name(name) {
@@ -130,7 +145,28 @@ fn parse_field(part: Str) -> (Str, List<ValueBit>) {
   fail unreadable(part)
 }
 
+fn parse_ranges(text: Str, part: Str) -> List<ValueBit> {
+  claim succeeds == every range in text.parts('|') { syntax.is_range(range) }
+  claim if succeeds { result == syntax.positions_in(text.parts('|')) }
+
+  ranges = text.split('|').list()
+  var value_bits = List<ValueBit>()
+  for done, range in ranges {
+    invariant every earlier in ranges[..done] { syntax.is_range(earlier) }
+    invariant value_bits == syntax.positions_in(ranges[..done])
+
+    (high, low) = range.cut(':')
+    value_bits.append(bits_down(number_in(part, high), number_in(part, low else high), part))
+  }
+
+  value_bits
+}
+
 fn bits_down(high: Int, low: Int, part: Str) -> List<ValueBit> {
+  require low >= 0
+  claim succeeds == (low <= high <= 31)
+  claim if succeeds { result == syntax.counting_down(high, low) }
+
   // A rising range is more often a slip than a reversed field, so a reversal has to be spelled out.
   if high < low {
     fail BadLine { message: "a range in '{part}' rises: write 2:0, or 0|1|2 to reverse the bits" }
@@ -140,12 +176,13 @@ fn bits_down(high: Int, low: Int, part: Str) -> List<ValueBit> {
     fail BadLine { message: "'{part}' goes past bit {max_value_bit}, the highest of a value" }
   }
 
-  var value_bits = List<ValueBit>()
-  for bit in reverse low..=high { value_bits.push(bit) }
-  value_bits
+  List<ValueBit>.filled_by(high - low + 1, step => high - step)
 }
 
 fn number_in(part: Str, digits: Str) -> Int {
+  claim succeeds == (syntax.number_of(digits) >= 0)
+  claim if succeeds { result == syntax.number_of(digits) }
+
   Int.of(digits.parse_digits(10) else fail unreadable(part)) else fail unreadable(part)
 }
 
@@ -157,6 +194,8 @@ fn unreadable(part: Str) -> BadLine {
 
 // A letter, and then any letters, digits and underscores.
 pub fn is_name(text: Str) -> Bool {
+  claim result == syntax.is_plain_name(text)
+
   text.bytes.first() is some(first)
     and first.is_letter()
     and text.bytes.all(c => c.is_letter() or c.is_digit() or c == '_')

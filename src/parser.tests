@@ -63,7 +63,24 @@ test "a field that's ambiguous or out of range is refused" {
 }
 
 test "a field that's misspelled is refused" {
-  part = each("a", "a:", ":4", "a:-4", "a:+4", "a[]", "a[3:0", "a[3:]", "a[3|]", "a[3:2:1]", "é:4")
+  part = each(
+    "a",
+    "a:",
+    ":4",
+    "a:-4",
+    "a:+4",
+    "a[]",
+    "a[3:0",
+    "a[3:]",
+    "a[3|]",
+    "a[3:2:1]",
+    "é:4",
+    "a:4[3]",
+    "[3:0]",
+    "a[3]x",
+    "a.b:4",
+    "a:99999999999999999999",
+  )
   expect mistakes_in("op {part}") == ["1: {unreadable(part).message}"]
 }
 

@@ -1,0 +1,81 @@
+// What a pattern file means, as README.md describes it. The parser is proved against this, so it
+// must not share the parser's code.
+import ./c_names
+
+// What's written for one bit of the word.
+pub spec type Written = zero | one | dash | field_bit(name: List<u8>, position: Int)
+
+pub spec fn is_plain_name(name: [u8]) -> Bool {
+  name.size > 0
+    and name[0].is_letter()
+    and every c in name { c.is_letter() or c.is_digit() or c == '_' }
+}
+
+spec fn is_reserved(name: [u8]) -> Bool {
+  name.size <= 1 << 48 and is_utf8(name) and c_names.existing_meaning(name) is not none
+}
+
+// Anything but a number counts as -1, which no rule below allows.
+pub spec fn number_of(digits: [u8]) -> Int { digits.parse_digits(10) else -1 }
+
+// These are the ends of "8:5", or of "8".
+pub spec fn high_end(range: [u8]) -> Int { number_of(range.cut(':').0) }
+pub spec fn low_end(range: [u8]) -> Int { number_of(range.cut(':').1 else range) }
+
+pub spec fn is_range(range: [u8]) -> Bool { 0 <= low_end(range) <= high_end(range) <= 31 }
+
+pub spec fn counting_down(high: Int, low: Int) -> List<Int> {
+  range_list(0, max(high - low + 1, 0)).map(step => high - step)
+}
+
+pub spec fn positions_in(ranges: [List<u8>]) -> List<Int> {
+  ranges.flat_map(range => counting_down(high_end(range), low_end(range)))
+}
+
+// A field is written as NAME[RANGE|RANGE] or NAME:WIDTH.
+pub spec fn field_name(part: [u8]) -> [u8] {
+  part.cut(if part.has('[') { '[' } else { ':' }).0
+}
+
+pub spec fn width_of(part: [u8]) -> Int { number_of(part.cut(':').1 else []) }
+
+pub spec fn ranges_of(part: [u8]) -> List<List<u8>> {
+  rest = part.cut('[').1 else []
+  rest[..max(rest.size - 1, 0)].parts('|')
+}
+
+pub spec fn is_field(part: [u8]) -> Bool {
+  is_plain_name(field_name(part))
+    and if part.has('[') {
+      part.ends_with("]") and every range in ranges_of(part) { is_range(range) }
+    } else {
+      1 <= width_of(part) <= 32
+    }
+}
+
+// The bits of the field's value that a part holds, from left to right.
+pub spec fn positions_of(part: [u8]) -> List<Int> {
+  if part.has('[') { positions_in(ranges_of(part)) } else { counting_down(width_of(part) - 1, 0) }
+}
+
+pub spec fn is_bits(part: [u8]) -> Bool {
+  every c in part { c is '0' | '1' | '-' }
+}
+
+pub spec fn is_part(part: [u8]) -> Bool {
+  is_bits(part) or is_field(part) and not is_reserved(field_name(part))
+}
+
+pub spec fn written_in(part: [u8]) -> List<Written> {
+  if is_bits(part) {
+    part.map(c => if c == '0' {
+      Written.zero
+    } else if c == '1' {
+      Written.one
+    } else {
+      Written.dash
+    })
+  } else {
+    positions_of(part).map(position => Written.field_bit(field_name(part), position))
+  }
+}
