@@ -1,8 +1,10 @@
 // Reads a pattern file. Each line has an instruction's name, and then its bits from 15 down to 0:
 //
 //   beq  0011 offset[8:5] cond:3 - offset[1|4:2]  signed offset
+part proofs/parser
+
 import ./c_names
-import ./encoding { any_word, word_size }
+import ./encoding { Encoding, any_word, word_size }
 import ./field { Field, FieldBit, ValueBit, max_value_bit }
 import ./pattern { Mistake, Pattern, Rejected }
 import ./syntax { Written }
@@ -17,6 +19,8 @@ spec fn Slot.written(self) -> Written {
     :field_bit(name, value_bit) => :field_bit(name, value_bit)
   }
 }
+
+spec fn written(slots: [Slot]) -> List<Written> { slots.map(slot => slot.written()) }
 
 type BadLine { message: Text }
 
@@ -52,33 +56,95 @@ fn name_is_taken(later: Pattern, earlier: Pattern) -> Mistake {
 }
 
 fn parse_pattern(name: Str, parts: [Str], line: Int) -> Pattern {
-  if not is_name(name.replace(".", "_")) {
+  claim succeeds == syntax.line_of(name, parts).is_valid()
+  claim if succeeds {
+    result.line == line and syntax.line_of(name, parts).describes(result)
+  }
+
+  if not is_instruction_name(name) {
     fail BadLine { message: "a line starts with an instruction's name, but this has '{name}'" }
   }
 
   signed_at = parts.find("signed") else parts.size
-  var slots = List<Slot>()
-  for part in parts[..signed_at] { slots.append(parse_part(part)) }
+  prove syntax.line_of(name, parts).parts == parts[..signed_at]
+  slots = parse_parts(parts[..signed_at])
   if slots.size != word_size {
     size = slots.size.with_noun("bit", "bits")
     fail BadLine { message: "'{name}' has {size}, but a word has {word_size}" }
   }
 
-  var encoding = any_word, fields = List<Field>()
+  var fields = fields_of(slots)
+  spec unsigned = fields
+  proof fields_have_the_names(unsigned, written(slots))
+  if signed_at < parts.size { mark_signed(edit fields, parts[signed_at + 1..]) }
+  proof signs_change_no_bit(unsigned, fields, written(slots))
+  Pattern { name, line, encoding: encoding_of(slots), fields }
+}
+
+fn parse_parts(parts: [Str]) -> List<Slot> {
+  claim succeeds == every part in parts { syntax.is_part(part) }
+  claim if succeeds { written(result) == syntax.written_in_all(parts) }
+
+  var slots = List<Slot>()
+  for done, part in parts {
+    invariant every earlier in parts[..done] { syntax.is_part(earlier) }
+    invariant written(slots) == syntax.written_in_all(parts[..done])
+
+    slots.append(parse_part(part))
+  }
+
+  slots
+}
+
+fn encoding_of(slots: [Slot]) -> Encoding {
+  require slots.size == word_size
+  claim syntax.has_fixed_bits(result, written(slots))
+
+  var encoding = any_word
   for index, slot in slots {
-    word_bit = word_size - 1 - index
-    match slot {
-      :fixed(is_set) => encoding = encoding.with_bit(word_bit, is_set)
-      :ignored => {}
-      :field_bit(owner, value_bit) => add_bit(edit fields, owner, FieldBit { word_bit, value_bit })
+    invariant syntax.has_fixed_bits(encoding, written(slots)[..index])
+
+    spec before = encoding
+    if slot is :fixed(is_set) { encoding = encoding.with_bit(word_size - 1 - index, is_set) }
+    proof one_more_fixed_bit(before, encoding, written(slots), index)
+  }
+
+  encoding
+}
+
+fn fields_of(slots: [Slot]) -> List<Field> {
+  require slots.size == word_size
+  claim succeeds == syntax.gives_no_bit_twice(written(slots))
+  claim if succeeds { syntax.has_field_bits(result, written(slots)) }
+  claim if succeeds {
+    every field in result { not field.is_signed }
+  }
+
+  var fields = List<Field>()
+  for index, slot in slots {
+    invariant syntax.gives_no_bit_twice(written(slots)[..index])
+    invariant syntax.has_field_bits(fields, written(slots)[..index])
+    invariant every field in fields { not field.is_signed }
+
+    spec before = fields
+    if slot is :field_bit(owner, value_bit) {
+      bit = FieldBit { word_bit: word_size - 1 - index, value_bit }
+      proof repeat_is_found(fields, written(slots), index, owner, bit)
+      add_bit(edit fields, owner, bit)
+      proof one_more_field_bit(before, fields, written(slots), index, owner, bit)
+    } else {
+      proof no_more_field_bits(fields, written(slots), index)
     }
   }
 
-  if signed_at < parts.size { mark_signed(edit fields, parts[signed_at + 1..]) }
-  Pattern { name, line, encoding, fields }
+  fields
 }
 
 fn add_bit(edit fields: List<Field>, name: Str, bit: FieldBit) {
+  proved require fields.all_distinct(field => field.name)
+  claim fails == has_value_bit(old fields, name, bit.value_bit)
+  claim if succeeds { has_added(old fields, fields, name, bit) }
+
   at = fields.find_where(known => known.name == name) else {
     fields.push(Field { name, is_signed: false, bits: [bit] })
     return
@@ -92,11 +158,18 @@ fn add_bit(edit fields: List<Field>, name: Str, bit: FieldBit) {
 }
 
 fn mark_signed(edit fields: List<Field>, names: [Str]) {
+  proved require fields.all_distinct(field => field.name)
+  claim succeeds == (names.size > 0 and every name in names { has_name(old fields, name) })
+  claim if succeeds { has_marked(old fields, fields, names) }
+
   if names.is_empty() {
     fail BadLine { message: "'signed' needs the names of fields after it" }
   }
 
-  for name in names {
+  for done, name in names {
+    invariant has_marked(old fields, fields, names[..done])
+    invariant every earlier in names[..done] { has_name(old fields, earlier) }
+
     at = fields.find_where(known => known.name == name)
       else fail BadLine { message: "'{name}' comes after 'signed', but isn't a field here" }
     fields[at].is_signed = true
@@ -105,9 +178,7 @@ fn mark_signed(edit fields: List<Field>, names: [Str]) {
 
 fn parse_part(part: Str) -> List<Slot> {
   claim succeeds == syntax.is_part(part)
-  claim if succeeds {
-    result.map(slot => slot.written()) == syntax.written_in(part)
-  }
+  claim if succeeds { written(result) == syntax.written_in(part) }
 
   if part.bytes.all(c => c is '0' | '1' | '-') {
     return part.bytes.map(c => if c == '-' { Slot.ignored } else { Slot.fixed(c == '1') })
@@ -199,4 +270,12 @@ pub fn is_name(text: Str) -> Bool {
   text.bytes.first() is some(first)
     and first.is_letter()
     and text.bytes.all(c => c.is_letter() or c.is_digit() or c == '_')
+}
+
+fn is_instruction_name(text: Str) -> Bool {
+  claim result == syntax.is_instruction_name(text)
+
+  text.bytes.first() is some(first)
+    and first.is_letter()
+    and text.bytes.all(c => c.is_letter() or c.is_digit() or c is '_' | '.')
 }

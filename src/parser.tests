@@ -103,3 +103,10 @@ test "a field's name has to work in C, but an instruction's needn't" {
   expect mistakes_in("add {name}:16") == ["1: a field can't be named '{name}', which is {meaning}"]
   expect mistakes_in("{name} Rd:4 reg_t:4 X_MAX:8").is_empty()
 }
+
+test "an instruction's name is a letter, and then letters, digits, _ or ." {
+  expect mistakes_in("{each("a", "Z9", "ld.w.", "a_b", "signed")} x:16").is_empty()
+  name = each(".a", "_a", "9a", "a-b", "a:4", "aé")
+  expect mistakes_in("{name} x:16")
+    == ["1: a line starts with an instruction's name, but this has '{name}'"]
+}

@@ -1,6 +1,9 @@
 // What a pattern file means, as README.md describes it. The parser is proved against this, so it
 // must not share the parser's code.
 import ./c_names
+import ./encoding { Encoding }
+import ./field { Field, FieldBit }
+import ./pattern { Pattern }
 
 // What's written for one bit of the word.
 pub spec type Written = zero | one | dash | field_bit(name: List<u8>, position: Int)
@@ -78,4 +81,84 @@ pub spec fn written_in(part: [u8]) -> List<Written> {
   } else {
     positions_of(part).map(position => Written.field_bit(field_name(part), position))
   }
+}
+
+// A line's words are the instruction's name, its parts, and perhaps `signed` and some names.
+pub spec data Line { name: List<u8>, parts: List<List<u8>>, signed: List<List<u8>>? }
+
+pub spec fn line_of(name: [u8], rest: [List<u8>]) -> Line {
+  at = rest.find_where(word => word == "signed")
+    else return Line { name, parts: rest, signed: none }
+  Line { name, parts: rest[..at], signed: rest[at + 1..] }
+}
+
+// What's written for each bit of the word, from 15 down.
+pub spec fn written_in_all(parts: [List<u8>]) -> List<Written> {
+  parts.flat_map(part => written_in(part))
+}
+
+pub spec fn is_instruction_name(name: [u8]) -> Bool {
+  name.size > 0
+    and name[0].is_letter()
+    and every c in name { c.is_letter() or c.is_digit() or c is '_' | '.' }
+}
+
+pub spec fn gives_no_bit_twice(bits: [Written]) -> Bool {
+  every at in 0..bits.size {
+    every earlier in 0..at {
+      not (bits[at] is :field_bit(_, _) and bits[earlier] == bits[at])
+    }
+  }
+}
+
+pub spec fn has_field(bits: [Written], name: [u8]) -> Bool {
+  any bit in bits { bit is :field_bit(owner, _) and owner == name }
+}
+
+pub spec fn Line.is_valid(self) -> Bool {
+  bits = written_in_all(@parts)
+  is_instruction_name(@name)
+    and (every part in @parts { is_part(part) })
+    and bits.size == 16
+    and gives_no_bit_twice(bits)
+    and if @signed is some(names) {
+      names.size > 0 and every name in names { has_field(bits, name) }
+    }
+}
+
+// The bits that are written as 0 or 1 are fixed at that, and no others are.
+pub spec fn has_fixed_bits(encoding: Encoding, bits: [Written]) -> Bool {
+  bits.size <= 16 and every bit in 0..16 {
+    written = bits.get(15 - bit) else Written.dash
+    encoding.fixes(bit) == (written is :zero | :one)
+      and ((encoding.bits >> bit) & 1 == 1) == (written is :one)
+  }
+}
+
+pub spec fn is_written(bits: [Written], name: [u8], bit: FieldBit) -> Bool {
+  bits.get(15 - bit.word_bit) == Written.field_bit(name, bit.value_bit)
+}
+
+// There's one field for each name, with every bit that's written for it and no other.
+pub spec fn has_field_bits(fields: [Field], bits: [Written]) -> Bool {
+  fields.all_distinct(field => field.name)
+    and (every field in fields {
+      every bit in field.bits { is_written(bits, field.name, bit) }
+    })
+    and every at, written in bits {
+      if written is :field_bit(name, _) {
+        any field in fields {
+          field.name == name and any bit in field.bits { bit.word_bit == 15 - at }
+        }
+      }
+    }
+}
+
+// The pattern says just what the line does.
+pub spec fn Line.describes(self, pattern: Pattern) -> Bool {
+  bits = written_in_all(@parts)
+  pattern.name == @name
+    and has_fixed_bits(pattern.encoding, bits)
+    and has_field_bits(pattern.fields, bits)
+    and every field in pattern.fields { field.is_signed == (@signed else []).has(field.name) }
 }
