@@ -26,18 +26,49 @@ type BadLine { message: Text }
 
 // Returns the patterns in the file's order, or fails with the first mistake of each line.
 pub fn parse(text: Str) -> List<Pattern> {
+  spec lines = text.lines()
+  spec numbers = range_list(1, lines.size + 1)
+  claim succeeds == every line in 1..lines.size + 1 { not syntax.is_mistaken(lines, line) }
+  claim if fails Rejected { mistakes } {
+    mistakes.map(each => each.line) == numbers.filter(line => syntax.is_mistaken(lines, line))
+  }
+
+  claim if succeeds {
+    result.map(each => each.line) == numbers.filter(line => not syntax.is_blank(lines, line))
+      and every each in result { syntax.line_at(lines, each.line).describes(each) }
+  }
+
+  claim if succeeds {
+    every each in result { each.has_one_owner_per_bit() }
+  }
+
+  claim if succeeds { result.all_distinct(each => each.constant_name()) }
+  claim never panics
+  claim terminates
+
   var patterns = List<Pattern>(), mistakes = List<Mistake>(), by_constant = Map<Text, Size>()
   for index, content in text.lines() {
+    spec done = range_list(1, index + 1)
+
+    invariant mistakes.map(each => each.line) == done.filter(at => syntax.is_mistaken(lines, at))
+    invariant patterns.map(each => each.line) == done.filter(at => syntax.is_usable(lines, at))
+    invariant every each in patterns { syntax.line_at(lines, each.line).describes(each) }
+    invariant every _, at in by_constant { at < patterns.size }
+    invariant has_constants(by_constant, lines, index)
+
     line = index + 1
     (code, _) = content.cut('#')
     words = code.words().list()
+    prove words == syntax.words_on(lines, line)
     if words.is_empty() { continue }
 
+    prove syntax.line_at(lines, line) == syntax.line_of(words[0], words[1..])
     parsed = parse_pattern(words[0], words[1..], line) catch bad {
       mistakes.push(Mistake { line, message: bad.message })
       continue
     }
 
+    prove syntax.is_usable(lines, line) == not by_constant.has(parsed.constant_name())
     if by_constant.get(parsed.constant_name()) is some(earlier) {
       mistakes.push(name_is_taken(parsed, patterns[earlier]))
     } else {
@@ -47,6 +78,11 @@ pub fn parse(text: Str) -> List<Pattern> {
   }
 
   if not mistakes.is_empty() { fail Rejected { mistakes } }
+  proof every_line_is_used(patterns, lines)
+  prove every each in patterns { each.has_one_owner_per_bit() } by {
+    described_bits_have_one_owner(syntax.line_at(lines, each.line), each)
+  }
+
   patterns
 }
 

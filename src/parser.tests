@@ -110,3 +110,13 @@ test "an instruction's name is a letter, and then letters, digits, _ or ." {
   expect mistakes_in("{name} x:16")
     == ["1: a line starts with an instruction's name, but this has '{name}'"]
 }
+
+test "a name is taken only by a line that can be read" {
+  expect mistakes_in("a 0\nA x:16\n  # comment\na x:16\nb x:16\na x:16") == [
+    "1: 'a' has 1 bit, but a word has 16",
+    "4: the name 'a' is taken by 'A' on line 2",
+    "6: the name 'a' is taken by 'A' on line 2",
+  ]
+}
+
+expect parse("\u{feff}first x:16\n").map(p => (p.name, p.line)) == [("first", 1)]

@@ -1,6 +1,7 @@
 // An instruction as its author described it.
 import ./encoding { Encoding }
 import ./field { Field }
+import ./syntax
 
 pub data Pattern { name: Text, line: Int, encoding: Encoding, fields: List<Field> = [] }
 
@@ -11,4 +12,24 @@ pub data Mistake { line: Int, message: Text }
 pub data Rejected { mistakes: List<Mistake> }
 
 // The name as it appears in a constant. Two patterns may not have the same one.
-pub fn Pattern.constant_name(self) -> Text { @name.upper_ascii().replace(".", "_") }
+pub fn Pattern.constant_name(self) -> Text {
+  claim result == syntax.constant_of(@name)
+
+  proof dots_become_underscores(@name.upper_ascii())
+  @name.upper_ascii().replace(".", "_")
+}
+
+proof fn dots_become_underscores(name: [u8]) {
+  claim name.replace(".", "_") == name.map(c => if c == '.' { '_' } else { c })
+}
+
+// No bit of the word is both fixed and in a field, or in two places among the fields.
+pub spec fn Pattern.has_one_owner_per_bit(self) -> Bool {
+  every at, field in @fields {
+    field.bits.all_distinct(bit => bit.word_bit) and every bit in field.bits {
+      not @encoding.fixes(bit.word_bit) and every other in @fields[..at] {
+        every taken in other.bits { taken.word_bit != bit.word_bit }
+      }
+    }
+  }
+}

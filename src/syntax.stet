@@ -116,6 +116,10 @@ pub spec fn has_field(bits: [Written], name: [u8]) -> Bool {
 }
 
 pub spec fn Line.is_valid(self) -> Bool {
+  opaque
+
+  claim if result { @name.size > 0 }
+
   bits = written_in_all(@parts)
   is_instruction_name(@name)
     and (every part in @parts { is_part(part) })
@@ -156,9 +160,42 @@ pub spec fn has_field_bits(fields: [Field], bits: [Written]) -> Bool {
 
 // The pattern says just what the line does.
 pub spec fn Line.describes(self, pattern: Pattern) -> Bool {
+  opaque
+
+  claim if result { pattern.name == @name }
+
   bits = written_in_all(@parts)
   pattern.name == @name
     and has_fixed_bits(pattern.encoding, bits)
     and has_field_bits(pattern.fields, bits)
     and every field in pattern.fields { field.is_signed == (@signed else []).has(field.name) }
+}
+
+// The words on the line with this number, without its comment. The first line is number 1.
+pub spec fn words_on(lines: [List<u8>], number: Int) -> List<List<u8>> {
+  (lines.get(number - 1) else []).cut('#').0.word_list()
+}
+
+pub spec fn is_blank(lines: [List<u8>], number: Int) -> Bool { words_on(lines, number).size == 0 }
+
+pub spec fn line_at(lines: [List<u8>], number: Int) -> Line {
+  words = words_on(lines, number)
+  line_of(words.first() else [], words[min(1, words.size)..])
+}
+
+pub spec fn constant_of(name: [u8]) -> List<u8> {
+  name.map(c => if c == '.' { '_' } else { c.upper_ascii() })
+}
+
+// It's valid, and no valid line above it has a name that gives the same constant.
+pub spec fn is_usable(lines: [List<u8>], number: Int) -> Bool {
+  line_at(lines, number).is_valid() and every above in 1..number {
+    if line_at(lines, above).is_valid() {
+      constant_of(line_at(lines, above).name) != constant_of(line_at(lines, number).name)
+    }
+  }
+}
+
+pub spec fn is_mistaken(lines: [List<u8>], number: Int) -> Bool {
+  not is_blank(lines, number) and not is_usable(lines, number)
 }

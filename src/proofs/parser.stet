@@ -97,3 +97,44 @@ proof fn signs_change_no_bit(before: [Field], after: [Field], bits: [Written]) {
 
   claim syntax.has_field_bits(after, bits)
 }
+
+// The keys are the constants of the valid lines among the first `count`.
+spec fn has_constants(by_constant: Map<Text, Size>, lines: [List<u8>], count: Int) -> Bool {
+  every key: Text {
+    by_constant.has(key) == any line in 1..count + 1 {
+      syntax.line_at(lines, line).is_valid()
+        and syntax.constant_of(syntax.line_at(lines, line).name) == key
+    }
+  }
+}
+
+proof fn every_line_is_used(patterns: [Pattern], lines: [List<u8>]) {
+  spec numbers = range_list(1, lines.size + 1)
+
+  require every line in 1..lines.size + 1 { not syntax.is_mistaken(lines, line) }
+  require patterns.map(each => each.line) == numbers.filter(line => syntax.is_usable(lines, line))
+  require every each in patterns { syntax.line_at(lines, each.line).describes(each) }
+
+  claim patterns.map(each => each.line) == numbers.filter(line => not syntax.is_blank(lines, line))
+  claim patterns.all_distinct(each => syntax.constant_of(each.name))
+
+  filter_same(
+    numbers,
+    line => syntax.is_usable(lines, line),
+    line => not syntax.is_blank(lines, line),
+  )
+  prove every at, each in patterns {
+    each.line == patterns.map(one => one.line)[at]
+      and each.line >= 1
+      and syntax.is_usable(lines, each.line)
+  }
+
+  prove every at in 0..patterns.size {
+    every earlier in 0..at { patterns[earlier].line < patterns[at].line }
+  }
+}
+
+proof fn described_bits_have_one_owner(line: syntax.Line, pattern: Pattern) {
+  require line.describes(pattern)
+  claim pattern.has_one_owner_per_bit()
+}
