@@ -6,7 +6,7 @@ import ./decoder { Decoder, FailedCheck }
 import ./encoding { show_word }
 import ./instruction_set { InstructionSet }
 import ./parser
-import ./pattern { Pattern, Rejected }
+import ./pattern { Mistake, Pattern, Rejected }
 import ./report
 import ./unused
 
@@ -46,6 +46,7 @@ fn warning(file: cli.File, hidden: Pattern) -> Text {
 }
 
 fn generate_and_warn(set: InstructionSet, file: cli.File) -> Decoder {
+  claim if succeeds { result.patterns == set.patterns }
   claim if succeeds {
     hidden = result.hidden_patterns()
     io.print_error.calls.size == hidden.size
@@ -57,11 +58,32 @@ fn generate_and_warn(set: InstructionSet, file: cli.File) -> Decoder {
   checked
 }
 
+fn error_line(file: cli.File, mistake: Mistake) -> Text {
+  "{file.text()}:{mistake.line}: error: {mistake.message}"
+}
+
+fn print_mistakes(file: cli.File, mistakes: [Mistake]) {
+  claim io.print_error.calls.size == mistakes.size
+  claim every each in mistakes { io.print_error(error_line(file, each)) called }
+
+  for mistake in mistakes { io.print_error(error_line(file, mistake)) }
+}
+
 fn run(command: Command) {
   claim never fails FailedCheck
 
-  // A decoder is written only after the check of every word has passed.
+  // The header, the summary and the gaps are for the patterns that were read from the file.
+  claim before parser.parse(text) { last io.read_text(_, _) returned contents and contents == text }
+  claim before c_header.render(checked, _) { last parser.parse returned all and all == checked.patterns }
+  claim before report.summary(checked, _) { last parser.parse returned all and all == checked.patterns }
+  claim before unused.find_gaps(patterns) { last parser.parse returned all and all == patterns }
+  claim before report.gap_list(gaps) { last unused.find_gaps returned found and found == gaps }
+
+  // A decoder is written only after the check of every word has passed, and not over the patterns.
   claim before io.save_or_print(_, _) { decoder.generate returned _ }
+  claim before io.save_or_print(out, _) {
+    if out is some(path) { io.is_same_file(path, command.patterns_file().path()) returned false }
+  }
   claim never uses files except [files.read, io.save_or_print]
 
   file = command.patterns_file()
@@ -81,16 +103,15 @@ fn run(command: Command) {
 
 fn main() -> u8 {
   claim result != exit_failed_check
+  claim if (run failed Rejected) { result == exit_rejected }
+  claim after run(_) failed Rejected { mistakes } { print_mistakes(_, mistakes) called }
 
   options = cli.read<Options>("decodegen") catch e { return cli.report(e) }
   file = options.command.patterns_file()
   run(options.command) catch failure {
     match failure {
       Rejected(rejected) => {
-        for mistake in rejected.mistakes {
-          io.print_error("{file.text()}:{mistake.line}: error: {mistake.message}")
-        }
-
+        print_mistakes(file, rejected.mistakes)
         return exit_rejected
       }
       FailedCheck(failed) => {

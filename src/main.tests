@@ -36,6 +36,18 @@ test "a mistake is reported with its file and line" with scenarios {
   })
 }
 
+test "every overlap is printed, whichever the command" with scenarios {
+  with_patterns("high 1 x:15\n# A comment\nodd x:15 1\nlow 0 x:15\nsame 1 y:15\n", () => {
+    ended = run_command("{each("check", "generate", "unused")} cpu.isa")
+    expect (ended.exit_code, ended.stdout) == (1, "")
+    expect ended.stderr.lines().map(line => line.cut(',').0) == [
+      "cpu.isa:3: error: 'odd' overlaps 'high' on line 1",
+      "cpu.isa:4: error: 'low' overlaps 'odd' on line 3",
+      "cpu.isa:5: error: 'same' overlaps 'high' on line 1",
+    ]
+  })
+}
+
 test "a pattern that its special cases cover gets a warning" with scenarios {
   with_patterns("left 00 x:14\nshift 0 x:15\nright 01 x:14\n", () => {
     ended = run_command("{each("check", "generate")} cpu.isa")
