@@ -1,4 +1,8 @@
-import ./samples { set_of }
+import ./c_machine { Decoded }
+import ./c_reader
+import ./instruction_set { InstructionSet }
+import ./samples { Sprout, add_fields, grow_set, set_of }
+import ./encoding
 
 fn header_for(lines: [Str]) -> Text {
   render(decoder.generate(set_of(lines)) catch _ { panic("the check failed") }, "cpu")
@@ -30,4 +34,60 @@ test "each field is one expression" {
 test "a member is widened only for a value that doesn't fit in an int32_t" {
   header = header_for(["a 00 x[31] y[31] z[30:19] signed y", "b 01 x:14"])
   expect header.contains("  int64_t x;\n  int32_t y;\n  int32_t z;\n")
+}
+
+// Runs the printed C on these words, and compares it with the patterns themselves.
+fn expect_decodes(set: InstructionSet, words: [u16]) {
+  header = c_reader.read_header(render(decoder.generate(set), "Cpu_2"), "Cpu_2")
+  members = Set.of(set.patterns.flat_map(each => each.fields.map(field => field.name))).keys()
+  for word in words {
+    matching = set.patterns.filter(each => each.encoding.matches(word))
+    winner = matching.min_by(each => each.encoding.size())
+    fields = members.map(name => {
+      (name, winner?.fields.first_where(field => field.name == name)?.value(word) else 0)
+    })
+
+    expected = Decoded { name: winner?.name else "(illegal)", fields }
+    expect (word, c_machine.decode(header, "Cpu_2", word)) == (word, expected)
+  }
+}
+
+// The lowest and highest word of each pattern, one between, and those that are a bit away from
+// them.
+fn words_near(set: InstructionSet, noise: u16) -> List<u16> {
+  var words: List<u16> = [noise]
+  for each in set.patterns {
+    for free in [0, noise, 0xFFFF] {
+      inside = each.encoding.bits | (free & ~each.encoding.mask)
+      for flipped in 0..=16 { words.push(inside ^ u16.wrap(1 << flipped)) }
+    }
+  }
+
+  words
+}
+
+const pixie: [u8] = embed "../examples/pixie.isa"
+
+test "the sample console's header decodes every word" {
+  set_time_limit(120s)
+  set = set_of((pixie.utf8() else panic("it's text")).lines())
+  expect_decodes(set, List.filled_by(encoding.word_count, word => u16(word)))
+}
+
+test "a header with no switch, or with fields at the limits, decodes as the patterns say" {
+  lines: List<Str> = each(
+    [],
+    ["illegal word:16 signed word"],
+    ["a 00 x[31:18]", "b 01 x[31:18] signed x", "c 10 y[31] y[12:0] signed y", "d 11 z[0] x[13:1]"],
+    ["wide 0 x[0] x[31] y[30:18]", "narrow 1 x:14 y:1 signed y x"],
+    ["narrow 1 x:15 signed x", "any ---- ---- ---- ----", "wide 01 x[31:18]"],
+  )
+  set = set_of(lines)
+  expect_decodes(set, words_near(set, 0x5A96))
+}
+
+test "any header decodes as the patterns say" (sprouts: List<Sprout>, seed: u64, noise: u16) {
+  set_time_limit(120s)
+  set = add_fields(grow_set(sprouts), seed)
+  expect_decodes(set, words_near(set, noise))
 }

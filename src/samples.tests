@@ -1,4 +1,5 @@
 // Instruction sets for the other modules' tests.
+import random
 import ./encoding { Encoding }
 import ./instruction_set { InstructionSet }
 import ./parser
@@ -24,4 +25,29 @@ pub fn grow_set(sprouts: [Sprout]) -> InstructionSet {
   }
 
   InstructionSet(patterns) catch _ { panic("each pattern was accepted as it was added") }
+}
+
+// Writes the set out with fields in most of its free bits, and reads it back. The bits of x keep
+// their order, and those of y are scattered over all 32.
+pub fn add_fields(set: InstructionSet, seed: u64) -> InstructionSet {
+  var rng = random.new(seed), lines = List<Text>()
+  for each in set.patterns {
+    var x_bits = List.filled_by(16, bit => bit), y_bits = List.filled_by(32, bit => bit)
+    rng.shuffle(edit y_bits)
+    var line = each.name, signed = Set<Text>()
+    for digit in each.encoding.diagram().replace(" ", "").chars {
+      if digit != '-' or rng.below(5) == 0 {
+        line.add(" {digit}")
+        continue
+      }
+
+      (name, bit) = if rng.below(2) == 0 { ("x", x_bits.pop()) } else { ("y", y_bits.pop()) }
+      line.add(" {name}[{bit else panic("a word has only 16 bits")}]")
+      if rng.below(8) == 0 { signed.add(name) }
+    }
+
+    lines.push(if signed.is_empty() { line } else { "{line} signed {signed.keys().join(" ")}" })
+  }
+
+  set_of(lines.map(line => line[..]))
 }

@@ -8,11 +8,11 @@ import random
 import re
 import shutil
 import subprocess
-import sys
 from pathlib import Path
 
 PROGRAM = os.environ["PROGRAM"]
 EXAMPLES = Path(__file__).resolve().parent.parent / "examples"
+HAS_COMPILER = shutil.which("cc") is not None
 WARNINGS = ["-Wall", "-Wextra", "-Wconversion", "-Wshadow", "-pedantic", "-Werror"]
 
 
@@ -74,6 +74,15 @@ def compare(text):
     hidden = [pattern.name for pattern in patterns if pattern not in chosen]
     assert [line.split("'")[1] for line in warnings.splitlines()] == hidden, warnings + text
 
+    if HAS_COMPILER:
+        compare_compiled(text, winners, fields)
+
+    gaps = run(PROGRAM, "unused", "cpu.isa").splitlines()[:-1]
+    listed = [word for gap in gaps for word in words_of(gap[:19].replace(" ", ""))]
+    assert sorted(listed) == [word for word in range(65536) if word not in winners], text
+
+
+def compare_compiled(text, winners, fields):
     prints = "".join(f'printf(" %lld", (long long)in.{field});' for field in fields)
     Path("all.c").write_text(f"""
         #include <stdio.h>
@@ -95,10 +104,6 @@ def compare(text):
         expected = [winner.name if winner else "(illegal)"]
         expected += [str(winner.value(field, word) if winner else 0) for field in fields]
         assert line.split() == expected, f"{word:#06x} gave {line}, not {expected}, for:\n{text}"
-
-    gaps = run(PROGRAM, "unused", "cpu.isa").splitlines()[:-1]
-    listed = [word for gap in gaps for word in words_of(gap[:19].replace(" ", ""))]
-    assert sorted(listed) == [word for word in range(65536) if word not in winners], text
 
 
 def compare_rejection(text):
@@ -157,10 +162,6 @@ def compare_random(seed):
         compare_rejection("".join(rng.sample(lines + clashing, len(lines + clashing))))
 
 
-if not shutil.which("cc"):
-    Path(os.environ["SKIP_FILE"]).write_text("there's no C compiler")
-    sys.exit(0)
-
 compare((EXAMPLES / "pixie.isa").read_text())
 compare("")
 compare("any x:16\nlow 0 x:15\nhigh 1 x:15\neven 1 x:14 0\nodd 1 x:14 1\n")
@@ -168,3 +169,6 @@ compare("illegal word:16 signed word\n")
 compare("a 00 x[31:18]\nb 01 x[31:18] signed x\nc 10 y[31] y[12:0] signed y\nd 11 z[0] x[13:1]\n")
 for seed in range(12):
     compare_random(seed)
+
+if not HAS_COMPILER:
+    Path(os.environ["SKIP_FILE"]).write_text("there's no C compiler, so only the rest was compared")
