@@ -2,7 +2,7 @@
 // as it was checked, so don't compute any here.
 import ./decoder { Decoder }
 import ./extractor { Extractor, Shift }
-import ./field { max_value_bit }
+import ./field { Field, max_value_bit, value_is_in_range }
 import ./pattern { Pattern }
 import ./switch_tree { Node, Switch }
 
@@ -34,11 +34,53 @@ table MemberType | c_name: Str {
   wide           | "int64_t"
 }
 
+// No word gives the field a value that's outside the type's range.
+spec fn MemberType.holds(self, field: Field) -> Bool {
+  opaque
+  limit = if self is :narrow { 1 << 31 } else { 1 << 63 }
+  every word: u16 { -limit <= field.value(word) < limit }
+}
+
+spec fn has_room(members: Map<Text, MemberType>, fields: [Field]) -> Bool {
+  every field in fields {
+    members.get(field.name) is some(member) and member.holds(field) and MemberType.wide.holds(field)
+  }
+}
+
+proof fn members_hold(field: Field) {
+  claim MemberType.wide.holds(field)
+  claim if field.is_signed or field.top_bit() < max_value_bit { MemberType.narrow.holds(field) }
+
+  unfold MemberType.wide.holds(field)
+  unfold MemberType.narrow.holds(field)
+  prove every word: u16 {
+    if field.is_signed {
+      -(1 << 31) <= field.value(word) < 1 << 31
+    } else {
+      0 <= field.value(word) < 2 << field.top_bit()
+    }
+  } by {
+    value_is_in_range(field, word)
+  }
+}
+
 // Fields of the same name share a member of the struct, whose type has to hold them all.
 fn members_of(decoder: Decoder) -> Map<Text, MemberType> {
+  claim every each in decoder.patterns {
+    every field in each.fields {
+      result.get(field.name) is some(member) and member.holds(field)
+    }
+  }
+
   var members = Map<Text, MemberType>()
-  for each in decoder.patterns {
-    for field in each.fields {
+  for done, each in decoder.patterns {
+    invariant every earlier in decoder.patterns[..done] { has_room(members, earlier.fields) }
+
+    for at, field in each.fields {
+      invariant every earlier in decoder.patterns[..done] { has_room(members, earlier.fields) }
+      invariant has_room(members, each.fields[..at])
+
+      proof members_hold(field)
       edit member = members.get_or_insert(field.name, :narrow)
       if not field.is_signed and field.top_bit() == max_value_bit { member = :wide }
     }

@@ -164,6 +164,7 @@ def compare_random(seed):
 
 compare((EXAMPLES / "pixie.isa").read_text())
 compare("")
+compare("word 0 word:3 out:3 names:3 sign:3 bits:3\nop 1 isa_op:5 isa_instruction:5 ISA_OP_OP:5\n")
 compare("any x:16\nlow 0 x:15\nhigh 1 x:15\neven 1 x:14 0\nodd 1 x:14 1\n")
 compare("illegal word:16 signed word\n")
 compare("a 00 x[31:18]\nb 01 x[31:18] signed x\nc 10 y[31] y[12:0] signed y\nd 11 z[0] x[13:1]\n")

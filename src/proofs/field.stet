@@ -116,3 +116,20 @@ pub proof fn value_extends_gathered(field: Field, word: u16) {
 
   value_is_gathered(field, word)
 }
+
+proof fn extended_is_in_range(bits: u32, is_signed: Bool, top: ValueBit) {
+  require bits >> top <= 1
+
+  spec value = extended(bits, is_signed, top)
+  claim if is_signed { -(1 << top) <= value < 1 << top } else { 0 <= value < 2 << top } by bits
+}
+
+pub proof fn value_is_in_range(field: Field, word: u16) {
+  spec top = field.top_bit()
+  spec value = field.value(word)
+  claim if field.is_signed { -(1 << top) <= value < 1 << top } else { 0 <= value < 2 << top }
+
+  value_extends_gathered(field, word)
+  gathered_is_small(field.bits, word, top)
+  extended_is_in_range(gathered(field.bits, word), field.is_signed, top)
+}
