@@ -113,10 +113,23 @@ pub fn busiest_bit(encodings: [Encoding], among: u16) -> WordBit? {
   busiest
 }
 
+spec fn column_of(bit: Int) -> Int { (15 - bit) + (15 - bit) / 4 }
+
+spec fn Encoding.symbol(self, bit: WordBit) -> u8 {
+  if not @fixes(bit) { '-' } else if (@bits >> bit) & 1 == 1 { '1' } else { '0' }
+}
+
 // Draws the bits as a pattern file would, as in "0010 ---- ---- 1---".
 pub fn Encoding.diagram(self) -> Text {
+  claim result.size == 19 and result[4] == ' ' and result[9] == ' ' and result[14] == ' '
+  claim every bit in 0..word_size { result[column_of(bit)] == @symbol(bit) }
+
   var diagram = ""
   for bit in reverse 0..word_size {
+    invariant diagram.size == if bit == 0 { 19 } else { column_of(bit - 1) }
+    invariant every drawn in bit..word_size { diagram[column_of(drawn)] == @symbol(drawn) }
+    invariant every space in [4, 9, 14] { space >= diagram.size or diagram[space] == ' ' }
+
     diagram.add(if @fixes(bit) { "{(@bits >> bit) & 1}" } else { "-" })
     if bit % 4 == 0 and bit > 0 { diagram.add(" ") }
   }

@@ -11,11 +11,17 @@ pub fn summary(checked: Decoder, gaps: [Encoding]) -> Text {
     + "all {word_count.with_commas()} words checked: {tally}\n"
 }
 
+fn gap_line(gap: Encoding) -> Text {
+  claim result.starts_with("{gap.diagram()}  # ")
+
+  "{gap.diagram()}  # {gap.size().with_noun("word", "words")}\n"
+}
+
 pub fn gap_list(gaps: [Encoding]) -> Text {
+  claim result.starts_with(gaps.flat_map(gap => gap_line(gap).bytes) + "# unused: ")
+
   var list = ""
-  for gap in gaps {
-    list.add("{gap.diagram()}  # {gap.size().with_noun("word", "words")}\n")
-  }
+  for gap in gaps { list.add(gap_line(gap)) }
 
   total = gaps.sum(gap => gap.size())
   list + "# unused: {total.with_commas()} of {word_count.with_commas()} words\n"

@@ -77,9 +77,14 @@ def compare(text):
     if HAS_COMPILER:
         compare_compiled(text, winners, fields)
 
-    gaps = run(PROGRAM, "unused", "cpu.isa").splitlines()[:-1]
-    listed = [word for gap in gaps for word in words_of(gap[:19].replace(" ", ""))]
-    assert sorted(listed) == [word for word in range(65536) if word not in winners], text
+    illegal = [word for word in range(65536) if word not in winners]
+    *gaps, total = run(PROGRAM, "unused", "cpu.isa").splitlines()
+    listed = [words_of(gap[:19].replace(" ", "")) for gap in gaps]
+    assert sorted(word for words in listed for word in words) == illegal, text
+    assert [gap.split()[5] for gap in gaps] == [f"{len(words):,}" for words in listed], text
+    assert total == f"# unused: {len(illegal):,} of 65,536 words", text
+    tally = f"checked: {len(winners):,} legal, {len(illegal):,} illegal\n"
+    assert run(PROGRAM, "check", "cpu.isa").endswith(tally), text
 
 
 def compare_compiled(text, winners, fields):
