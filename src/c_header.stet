@@ -51,8 +51,6 @@ proof fn members_hold(field: Field) {
   claim MemberType.wide.holds(field)
   claim if field.is_signed or field.top_bit() < max_value_bit { MemberType.narrow.holds(field) }
 
-  unfold MemberType.wide.holds(field)
-  unfold MemberType.narrow.holds(field)
   prove every word: u16 {
     if field.is_signed {
       -(1 << 31) <= field.value(word) < 1 << 31

@@ -70,7 +70,6 @@ pub fn Decoder.hidden_patterns(self) -> List<Pattern> {
 
   var is_chosen = List.filled(@patterns.size, false)
   for word in 0..word_count {
-    invariant is_chosen.size == @patterns.size
     invariant every at in 0..@patterns.size {
       is_chosen[at] == any done: u16 { done < word and @tree.answer_for(done) == at }
     }
@@ -86,8 +85,6 @@ pub fn Decoder.hidden_patterns(self) -> List<Pattern> {
 
   var hidden = List<Pattern>()
   for at, each in @patterns {
-    invariant hidden == @patterns[..at].filter(done => is_covered(done, @patterns))
-
     if not is_chosen[at] { hidden.push(each) }
   }
 

@@ -102,7 +102,6 @@ fn parse_pattern(name: Str, parts: [Str], line: Int) -> Pattern {
   }
 
   signed_at = parts.find("signed") else parts.size
-  prove syntax.line_of(name, parts).parts == parts[..signed_at]
   slots = parse_parts(parts[..signed_at])
   if slots.size != word_size {
     size = slots.size.with_noun("bit", "bits")
@@ -122,13 +121,7 @@ fn parse_parts(parts: [Str]) -> List<Slot> {
   claim if succeeds { written(result) == syntax.written_in_all(parts) }
 
   var slots = List<Slot>()
-  for done, part in parts {
-    invariant every earlier in parts[..done] { syntax.is_part(earlier) }
-    invariant written(slots) == syntax.written_in_all(parts[..done])
-
-    slots.append(parse_part(part))
-  }
-
+  for part in parts { slots.append(parse_part(part)) }
   slots
 }
 
@@ -158,18 +151,10 @@ fn fields_of(slots: [Slot]) -> List<Field> {
 
   var fields = List<Field>()
   for index, slot in slots {
-    invariant syntax.gives_no_bit_twice(written(slots)[..index])
     invariant syntax.has_field_bits(fields, written(slots)[..index])
-    invariant every field in fields { not field.is_signed }
 
-    spec before = fields
     if slot is :field_bit(owner, value_bit) {
-      bit = FieldBit { word_bit: word_size - 1 - index, value_bit }
-      proof repeat_is_found(fields, written(slots), index, owner, bit)
-      add_bit(edit fields, owner, bit)
-      proof one_more_field_bit(before, fields, written(slots), index, owner, bit)
-    } else {
-      proof no_more_field_bits(fields, written(slots), index)
+      add_bit(edit fields, owner, FieldBit { word_bit: word_size - 1 - index, value_bit })
     }
   }
 
@@ -202,10 +187,7 @@ fn mark_signed(edit fields: List<Field>, names: [Str]) {
     fail BadLine { message: "'signed' needs the names of fields after it" }
   }
 
-  for done, name in names {
-    invariant has_marked(old fields, fields, names[..done])
-    invariant every earlier in names[..done] { has_name(old fields, earlier) }
-
+  for name in names {
     at = fields.find_where(known => known.name == name)
       else fail BadLine { message: "'{name}' comes after 'signed', but isn't a field here" }
     fields[at].is_signed = true
@@ -239,7 +221,6 @@ fn parse_field(part: Str) -> (Str, List<ValueBit>) {
   if part.cut('[') is (name, some(rest)) {
     if not is_name(name) { fail unreadable(part) }
     ranges = rest.strip_suffix("]") else fail unreadable(part)
-    prove ranges.parts('|') == syntax.ranges_of(part)
     return (name, parse_ranges(ranges, part))
   }
 

@@ -15,12 +15,7 @@ pub data Rejected { mistakes: List<Mistake> }
 pub fn Pattern.constant_name(self) -> Text {
   claim result == syntax.constant_of(@name)
 
-  proof dots_become_underscores(@name.upper_ascii())
   @name.upper_ascii().replace(".", "_")
-}
-
-proof fn dots_become_underscores(name: [u8]) {
-  claim name.replace(".", "_") == name.map(c => if c == '.' { '_' } else { c })
 }
 
 // No bit of the word is both fixed and in a field, or in two places among the fields.

@@ -71,8 +71,6 @@ pub fn build(set: InstructionSet) -> Node {
 
   var candidates = List<Candidate>()
   for index, pattern in set.patterns {
-    invariant are_numbered(candidates, set.patterns[..index].map(each => each.encoding))
-
     candidates.push(Candidate { index, encoding: pattern.encoding })
   }
 
@@ -220,7 +218,6 @@ fn choose_group(candidates: [Candidate], untested: u16) -> u16? {
   }
 
   loop {
-    invariant group != 0 and group & ~untested == 0
     decreases 0xFFFF - group
 
     group |= u16(1) << (neighbor_to_add(group, candidates, untested) else return group)

@@ -43,10 +43,7 @@ fn gaps_among(used: [Encoding], open: u16) -> List<Encoding> {
   proof free_on_one_side(used, open, bit)
   prove every gap in clear + set { not gap.fixes(bit) and gap.mask & ~open == 0 }
   gaps = join_sides(clear, set, bit)
-  prove every gap in gaps { gap.mask & ~open == 0 } by {
-    prove (gap.mask & ~place) & ~open == 0
-    mask_stays_open(gap.mask, open, bit)
-  }
+  prove every gap in gaps { gap.mask & ~open == 0 } by { prove (gap.mask & ~place) & ~open == 0 }
 
   gaps
 }

@@ -25,11 +25,4 @@ pub proof fn inner_fixes_more(inner: Encoding, outer: Encoding) {
 
   prove inner.is_within(outer) and not outer.is_within(inner)
   prove outer.mask & ~inner.mask == 0 and outer.mask != inner.mask
-
-  more_ones(inner.mask, outer.mask)
-}
-
-proof fn more_ones(more: u16, fewer: u16) {
-  require fewer & ~more == 0, fewer != more
-  claim more.count_ones() > fewer.count_ones() by bits
 }

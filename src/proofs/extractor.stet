@@ -27,12 +27,7 @@ proof fn joined_with(moves: [Move], at: Int, wider: Move, added: u32, word: u16)
 
   before = moves[..moves.size - 1]
   or_in_any_order(joined(before, word), moves[before.size].apply(word), added)
-  if at < before.size {
-    joined_with(before, at, wider, added, word)
-    prove moves.with_item_at(at, wider)[..before.size] == before.with_item_at(at, wider)
-  } else {
-    prove moves.with_item_at(at, wider)[..before.size] == before
-  }
+  if at < before.size { joined_with(before, at, wider, added, word) }
 }
 
 proof fn flip_extends(bits: u32, top: ValueBit) {

@@ -106,7 +106,6 @@ proof fn value_is_gathered(field: Field, word: u16) {
   prove every position in 0..=top {
     ((value >> position) & 1 == 1) == sets_bit(field.bits, word, position)
   } by {
-    gathered_bit(field.bits, word, position)
     extended_digits(gathered(field.bits, word), field.is_signed, top, position)
   }
 }
@@ -117,13 +116,6 @@ pub proof fn value_extends_gathered(field: Field, word: u16) {
   value_is_gathered(field, word)
 }
 
-proof fn extended_is_in_range(bits: u32, is_signed: Bool, top: ValueBit) {
-  require bits >> top <= 1
-
-  spec value = extended(bits, is_signed, top)
-  claim if is_signed { -(1 << top) <= value < 1 << top } else { 0 <= value < 2 << top } by bits
-}
-
 pub proof fn value_is_in_range(field: Field, word: u16) {
   spec top = field.top_bit()
   spec value = field.value(word)
@@ -131,5 +123,4 @@ pub proof fn value_is_in_range(field: Field, word: u16) {
 
   value_extends_gathered(field, word)
   gathered_is_small(field.bits, word, top)
-  extended_is_in_range(gathered(field.bits, word), field.is_signed, top)
 }

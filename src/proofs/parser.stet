@@ -1,29 +1,11 @@
 // A pattern that's built one bit at a time agrees with the part of its line that has been read.
 part of parser
 
-proof fn with_bit_changes_one(each: Encoding, bit: Int, is_set: Bool, other: Int) {
-  require 0 <= bit < 16, 0 <= other < 16, not each.fixes(bit)
-
-  spec narrowed = each.with_bit(bit, is_set)
-  claim narrowed.fixes(other) == (other == bit or each.fixes(other))
-  claim ((narrowed.bits >> other) & 1 == 1)
-    == if other == bit { is_set } else { (each.bits >> other) & 1 == 1 }
-}
-
 proof fn one_more_fixed_bit(before: Encoding, after: Encoding, bits: [Written], at: Int) {
   require 0 <= at < bits.size <= 16, syntax.has_fixed_bits(before, bits[..at])
   require after
     == if bits[at] is :zero | :one { before.with_bit(15 - at, bits[at] is :one) } else { before }
   claim syntax.has_fixed_bits(after, bits[..at + 1])
-
-  prove not before.fixes(15 - at)
-  prove every bit in 0..16 {
-    written = bits[..at + 1].get(15 - bit) else Written.dash
-    after.fixes(bit) == (written is :zero | :one)
-      and ((after.bits >> bit) & 1 == 1) == (written is :one)
-  } by {
-    with_bit_changes_one(before, 15 - at, bits[at] is :one, bit)
-  }
 }
 
 spec fn has_name(fields: [Field], name: [u8]) -> Bool {
@@ -51,37 +33,6 @@ spec fn has_marked(before: [Field], after: [Field], names: [List<u8>]) -> Bool {
       and after[at].bits == field.bits
       and after[at].is_signed == (field.is_signed or names.has(field.name))
   }
-}
-
-proof fn repeat_is_found(fields: [Field], bits: [Written], at: Int, name: [u8], bit: FieldBit) {
-  require 0 <= at < bits.size, bits[at] == Written.field_bit(name, bit.value_bit)
-  require syntax.has_field_bits(fields, bits[..at]), syntax.gives_no_bit_twice(bits[..at])
-  claim if has_value_bit(fields, name, bit.value_bit) {
-    not syntax.gives_no_bit_twice(bits)
-  } else {
-    syntax.gives_no_bit_twice(bits[..at + 1])
-  }
-}
-
-proof fn one_more_field_bit(
-  before: [Field],
-  after: [Field],
-  bits: [Written],
-  at: Int,
-  name: [u8],
-  bit: FieldBit,
-) {
-  require 0 <= at < bits.size,
-    bits[at] == Written.field_bit(name, bit.value_bit),
-    bit.word_bit == 15 - at
-  require syntax.has_field_bits(before, bits[..at]), has_added(before, after, name, bit)
-  claim syntax.has_field_bits(after, bits[..at + 1])
-}
-
-proof fn no_more_field_bits(fields: [Field], bits: [Written], at: Int) {
-  require 0 <= at < bits.size, bits[at] is not :field_bit(_, _)
-  require syntax.has_field_bits(fields, bits[..at])
-  claim syntax.has_field_bits(fields, bits[..at + 1])
 }
 
 proof fn fields_have_the_names(fields: [Field], bits: [Written]) {

@@ -27,19 +27,16 @@ proof fn best_is_right(set: InstructionSet, candidates: [Candidate], word: u16, 
 
   claim is_right_answer(encodings, word, answer)
 
-  unfold is_best(candidates, 0xFFFF, word, answer)
   prove every at, each in encodings {
     candidates[at].encoding.agrees(word, 0xFFFF) == each.matches(word)
   }
 
   if answer is some(at) {
-    prove at < encodings.size and encodings[at].matches(word)
     prove every other in 0..encodings.size {
       if other != at and encodings[other].matches(word) {
         lies_strictly_inside(encodings[at], encodings[other])
       }
     } by {
-      prove candidates[other].rank() <= candidates[at].rank()
       if lies_strictly_inside(encodings[other], encodings[at]) {
         inner_fixes_more(encodings[other], encodings[at])
       }
@@ -50,13 +47,7 @@ proof fn best_is_right(set: InstructionSet, candidates: [Candidate], word: u16, 
 proof fn nothing_left_to_test(candidates: [Candidate], untested: u16, answer: Size?) {
   require every each in candidates { each.encoding.mask & untested == 0 }
   require is_best(candidates, 0, 0, answer)
-  claim every word: u16 { is_best(candidates, untested, word, answer) } by {
-    unfold is_best(candidates, 0, 0, answer)
-    unfold is_best(candidates, untested, word, answer)
-    prove every each in candidates {
-      each.encoding.agrees(word, untested) and each.encoding.agrees(0, 0)
-    }
-  }
+  claim every word: u16 { is_best(candidates, untested, word, answer) }
 }
 
 // Once the group has been tested, it's enough to look at the candidates that agree with it.
@@ -77,23 +68,10 @@ proof fn narrowed_is_best(
 
   claim is_best(candidates, untested, word, answer)
 
-  unfold is_best(narrowed, untested & ~group, word, answer)
-  unfold is_best(candidates, untested, word, answer)
   prove every each in candidates {
     each.encoding.agrees(word, untested)
       == (narrowed.has(each) and each.encoding.agrees(word, untested & ~group))
-  } by {
-    agrees_in_two_steps(each, untested, group, word)
   }
-
-  prove every each in narrowed { candidates.has(each) }
-}
-
-proof fn agrees_in_two_steps(each: Candidate, untested: u16, group: u16, word: u16) {
-  require group & ~untested == 0
-  claim each.encoding.agrees(word, untested)
-    == (each.encoding.agrees(word, untested & ~group)
-      and (each.encoding.mask & group == 0 or each.needs_case(group, word & group))) by bits
 }
 
 // The case's key, moved back to the group's place in the word.
@@ -157,11 +135,6 @@ proof fn new_case_is_right(
   claim case.bits(group) == bits and case.is_right(candidates, untested, group)
 
   key_keeps_bits(case, group, bits)
-  prove every each: Candidate {
-    (keyed + indifferent).has(each)
-      == (candidates.has(each)
-        and (each.encoding.mask & group == 0 or each.needs_case(group, bits)))
-  }
 
   prove every word: u16 {
     if word & group == bits {
@@ -273,7 +246,6 @@ proof fn every_key_has_a_case(cases: [Case], group: u16, word: u16) {
     }
   } by {
     same_packed(cases[at], group, cases[earlier].bits(group))
-    same_packed(cases[earlier], group, cases[earlier].bits(group))
     key_selects_bits(cases[at], group, cases[earlier].bits(group))
     key_selects_bits(cases[earlier], group, cases[earlier].bits(group))
   }
@@ -288,8 +260,6 @@ proof fn every_key_has_a_case(cases: [Case], group: u16, word: u16) {
     if packed(case.bits(group), group, word_size) == packed(word, group, word_size) {
       case.bits(group) == word & group
     }
-  } by {
-    same_packed(case, group, word)
   }
 }
 

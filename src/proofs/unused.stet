@@ -16,12 +16,6 @@ spec fn allows_bit(each: Encoding, bit: WordBit, word: u16) -> Bool {
   if word & place == 0 { each.bits & place == 0 } else { (each.bits | ~each.mask) & place != 0 }
 }
 
-proof fn agrees_on_one_side(each: Encoding, open: u16, bit: WordBit, word: u16) {
-  require (open >> bit) & 1 == 1
-  claim each.agrees(word, open)
-    == (each.agrees(word, open & ~(u16(1) << bit)) and allows_bit(each, bit, word)) by bits
-}
-
 proof fn free_on_one_side(used: [Encoding], open: u16, bit: WordBit) {
   spec place = u16(1) << bit
   spec clear = used.filter(each => each.bits & place == 0)
@@ -32,11 +26,8 @@ proof fn free_on_one_side(used: [Encoding], open: u16, bit: WordBit) {
   claim every word: u16 {
     is_free(used, open, word) == is_free(side_of(word, bit, clear, set), open & ~place, word)
   } by {
-    prove (word & place == 0) == ((word >> bit) & 1 == 0)
     prove every each in used {
       each.agrees(word, open) == (each.agrees(word, open & ~place) and allows_bit(each, bit, word))
-    } by {
-      agrees_on_one_side(each, open, bit, word)
     }
   }
 }
@@ -100,12 +91,6 @@ proof fn count_shared(clear: [Encoding], set: [Encoding], word: u16) {
       + times_listed(set.filter(gap => not clear.has(gap)), word)
 
   count_splits(clear, set, word)
-  count_splits(set, clear, word)
   count_range(clear, gap => set.has(gap) and gap.matches(word))
   count_range(set, gap => clear.has(gap) and gap.matches(word))
-}
-
-proof fn mask_stays_open(mask: u16, open: u16, bit: WordBit) {
-  require (open >> bit) & 1 == 1, (mask & ~(u16(1) << bit)) & ~open == 0
-  claim mask & ~open == 0 by bits
 }
