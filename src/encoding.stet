@@ -22,6 +22,14 @@ pub spec fn Encoding.agrees(self, word: u16, among: u16) -> Bool {
 
 pub fn Encoding.fixes(self, bit: WordBit) -> Bool { (@mask >> bit) & 1 == 1 }
 
+// The parser's claims are about single bits, and the decoder's are about `matches`. This joins
+// them.
+pub proof fn matches_bit_by_bit(each: Encoding, word: u16) {
+  claim each.matches(word) == every bit in 0..16 {
+    if each.fixes(bit) { (word >> bit) & 1 == (each.bits >> bit) & 1 }
+  } by bits
+}
+
 // Narrows the set to the words that have this value at a bit that was free.
 pub fn Encoding.with_bit(self, bit: WordBit, is_set: Bool) -> Encoding {
   place = u16(1) << bit

@@ -74,10 +74,18 @@ fn run(command: Command) {
 
   // The header, the summary and the gaps are for the patterns that were read from the file.
   claim before parser.parse(text) { last io.read_text(_, _) returned contents and contents == text }
-  claim before c_header.render(checked, _) { last parser.parse returned all and all == checked.patterns }
-  claim before report.summary(checked, _) { last parser.parse returned all and all == checked.patterns }
+  claim before c_header.render(checked, _) {
+    last parser.parse returned all and all == checked.patterns
+  }
+  claim before report.summary(checked, _) {
+    last parser.parse returned all and all == checked.patterns
+  }
   claim before unused.find_gaps(patterns) { last parser.parse returned all and all == patterns }
   claim before report.gap_list(gaps) { last unused.find_gaps returned found and found == gaps }
+
+  // The warnings come first.
+  claim before c_header.render(_, _) { generate_and_warn returned _ }
+  claim before report.summary(_, _) { generate_and_warn returned _ }
 
   // A decoder is written only after the check of every word has passed, and not over the patterns.
   claim before io.save_or_print(_, _) { decoder.generate returned _ }
