@@ -16,6 +16,8 @@
 5. The list of unused encodings has every illegal word once, and no other word.
 6. No decoder is written until all 65,536 words have been checked against my patterns. A run that
    fails leaves my patterns and my previous decoder as they were.
+7. Each line that I write a pattern on gives just that pattern, or an error. No bit of the word has
+   two owners, and no bit of a field's value is given twice.
 
 ## Other rules
 - An instruction's name is an ASCII letter, and then letters, digits, `_` or `.`. Its constant is in
@@ -23,7 +25,7 @@
 - A field's name has no `.`, and can't be `op`, a keyword of C or C++, a name from stdint.h or a
   common macro such as `NULL`.
 - A range runs from high to low. `x[0:2]` is refused as a likely slip, and `x[0|1|2]` reverses bits.
-- No bit of a field's value may be given twice.
+- A line ends with LF or CR LF. A CR by itself counts as a space, so it doesn't end a comment.
 - A line gets one error at most. Overlaps are reported once every line can be read, each on the later
   pattern's line, with the first pattern that it clashes with and the lowest word that they share.
 - A pattern that its special cases cover entirely is accepted, with a warning from `generate` and

@@ -11,7 +11,7 @@ Build it with `stet release -o out/decodegen`, and then:
     out/decodegen generate examples/pixie.isa --prefix pixie -o pixie.h
 
 It exits with 1 for a mistake in the patterns, with 2 for a wrong command or a file that can't be
-read or written, and with 3 if its own result fails the check, which would be a bug in decodegen.
+read or written, and with 3 if its own result fails the check, which is proved never to happen.
 
 ## Patterns
 Each line has an instruction's name, and then its bits from 15 down to 0. `#` starts a comment.
@@ -50,21 +50,45 @@ int main(void) {
 This prints `beqz r3, -4`. `pixie_identify(word)` returns just the `op`.
 
 ## How sure it is
-**Proved,** for patterns once they've been read:
-- They pass the rule for overlaps exactly when every two either share no word or lie one strictly
-  inside the other. The example word that's found for a pair matches both.
+**Proved,** for every pattern file:
+- **Reading.** A file is read exactly when each line is blank, or follows the syntax and has a name
+  of its own. Otherwise each line that doesn't gets one error, and no other line does. If it's read,
+  each line that isn't blank gives one pattern, with the name, fixed bits, fields and signs that are
+  written there. No bit of a word has two owners, and no bit of a value is given twice. The syntax
+  is as src/syntax.stet states it. Which field names C reserves is only tested.
+- **Overlaps.** Patterns are accepted exactly when every two either share no word or lie one
+  strictly inside the other. Otherwise each pattern that clashes with one above it gets one error,
+  which names the first of those and the lowest word that they share. Every error is printed, and
+  the exit code is 1.
+- **Switches.** They take each word to the most specific pattern that matches it, and call it
+  illegal exactly when none does. No switch has the same case twice.
+- **Fields.** The shifts and masks put each bit where the pattern says, and leave 0 in those that it
+  skips. Above the highest bit they extend the sign of a signed field, and leave 0 in any other. The
+  type that's chosen for a member of the struct holds every value of its fields.
+- **Unused encodings.** They hold each illegal word once, and no other word, and the list draws each
+  one's bits as they are.
+- **Warnings.** `generate` and `check` warn of just the patterns that no word decodes to.
+- **Writing.** The header is made from the patterns that were read. It's written only after the
+  check below, and only to a path that was found not to be the pattern file.
 
-**Checked on every run,** for all 65,536 words. It's proved that these checks miss no word, and that
-a decoder or a list is only returned if it passes. That the generator always passes is only tested.
-- The switches take each word to the most specific pattern that matches it, and call it illegal
-  exactly when none does.
-- The shifts and masks give each field the value that adding up its bits one at a time gives.
-- The unused encodings hold each illegal word once, and no other word.
+Reading, the search for overlaps, building the decoder and finding the unused encodings always
+finish, and can't crash unless memory or stack runs out.
 
-**Only tested:** reading the pattern file, the bit-by-bit meaning of a field, the messages, printing
-the checked switches and masks as C, and that a failed run leaves the old header in place.
-test/compiled.py compiles the headers for sample and random patterns, and compares every word with a
-separate model.
+**Checked on every run** as well: the switches and fields before a header or a summary is written,
+and the unused encodings before they're listed, for all 65,536 words. It's proved that these checks
+miss no word, and that they always pass, so no file makes decodegen exit with 3.
+
+**Only tested:**
+- **The C text.** The proofs stop at the switches, shifts and masks, before they're printed. The
+  tests run the printed header in a small C interpreter (src/c_reader.tests and
+  src/c_machine.tests), which needs no compiler: every word for the sample console, and the words in
+  and around each pattern for generated sets. Where there's a C compiler, test/compiled.py also
+  compiles headers for sample and random patterns, and compares every word with a separate model.
+  Only that shows that a real compiler accepts them.
+- Which error a line gets, the rest of the messages' wording, and the counts that `unused` and
+  `check` print.
+- The command line, that the finished text is what's printed or saved, and that a failed run leaves
+  the old header in place.
 
 A few thousand patterns take under a second. The largest possible set has 131,071, and takes about
 12 seconds to generate (slow/largest.sh).

@@ -14,6 +14,7 @@ test "bits are read from the most significant down, however they're spaced" {
 }
 
 expect parse("").is_empty()
+expect parse("a\rx:16 # comment\rb x:16").map(p => p.name) == ["a"]
 
 test "every line that has a mistake is reported" {
   text = """
