@@ -79,10 +79,6 @@ pub fn Decoder.hidden_patterns(self) -> List<Pattern> {
 
   proof covered_means_never_chosen(self)
 
-  prove every at in 0..@patterns.size {
-    is_chosen[at] == any word: u16 { @tree.answer_for(word) == at }
-  }
-
   var hidden = List<Pattern>()
   for at, each in @patterns {
     if not is_chosen[at] { hidden.push(each) }

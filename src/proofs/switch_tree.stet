@@ -251,7 +251,6 @@ proof fn every_key_has_a_case(cases: [Case], group: u16, word: u16) {
   }
 
   pigeonhole_in_range(cases, case => packed(case.bits(group), group, word_size), 0, cases.size)
-  packed_is_small(word, group, word_size)
   prove any case in cases {
     packed(case.bits(group), group, word_size) == packed(word, group, word_size)
   }
