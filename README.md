@@ -85,8 +85,8 @@ miss no word, and that they always pass, so no file makes decodegen exit with 3.
   and around each pattern for generated sets. Where there's a C compiler, test/compiled.py also
   compiles headers for sample and random patterns, and compares every word with a separate model.
   Only that shows that a real compiler accepts them.
-- Which error a line gets, the rest of the messages' wording, and the counts that `unused` and
-  `check` print.
+- Which error a line gets, the rest of the messages' wording, the example word's hex, and the counts
+  that `unused` and `check` print.
 - The command line, that the finished text is what's printed or saved, and that a failed run leaves
   the old header in place.
 

@@ -38,6 +38,7 @@ pub data FailedCheck { word: u16 }
 
 pub fn generate(set: InstructionSet) -> Decoder {
   claim succeeds and result.patterns == set.patterns
+  claim check_every_word returned _  // It always passes, but SPEC.md asks for it on every run.
   claim never panics except ["deep recursion"]
   claim terminates
 

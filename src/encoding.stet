@@ -147,5 +147,7 @@ pub fn Encoding.diagram(self) -> Text {
 
 // Shows a word in hex and in binary, as in "0x2008 (0010 0000 0000 1000)".
 pub fn show_word(word: u16) -> Text {
+  claim result.ends_with("({Encoding { mask: 0xFFFF, bits: word }.diagram()})")
+
   "0x{word.hex(4).upper_ascii()} ({Encoding { mask: 0xFFFF, bits: word }.diagram()})"
 }

@@ -18,6 +18,7 @@ pub fn find_gaps(patterns: [Pattern]) -> List<Encoding> {
   }
 
   claim succeeds and every at in 1..result.size { result[at - 1].bits <= result[at].bits }
+  claim if succeeds { check_every_word(_, result) returned _ }
   claim never panics except ["deep recursion"]
   claim terminates
 
