@@ -73,13 +73,18 @@ fn run(command: Command) {
   claim never fails FailedCheck
 
   // The header, the summary and the gaps are for the patterns that were read from the file.
-  claim before parser.parse(text) { last io.read_text(_, _) returned contents and contents == text }
+  claim before parser.parse(text) {
+    last io.read_text(_, _) returned contents and contents == text
+  }
+
   claim before c_header.render(checked, _) {
     last parser.parse returned all and all == checked.patterns
   }
+
   claim before report.summary(checked, _) {
     last parser.parse returned all and all == checked.patterns
   }
+
   claim before unused.find_gaps(patterns) { last parser.parse returned all and all == patterns }
   claim before report.gap_list(gaps) { last unused.find_gaps returned found and found == gaps }
 
@@ -90,8 +95,11 @@ fn run(command: Command) {
   // A decoder is written only after the check of every word has passed, and not over the patterns.
   claim before io.save_or_print(_, _) { decoder.generate returned _ }
   claim before io.save_or_print(out, _) {
-    if out is some(path) { io.is_same_file(path, command.patterns_file().path()) returned false }
+    if out is some(path) {
+      io.is_same_file(path, command.patterns_file().path()) returned false
+    }
   }
+
   claim never uses files except [files.read, io.save_or_print]
 
   file = command.patterns_file()
@@ -111,7 +119,7 @@ fn run(command: Command) {
 
 fn main() -> u8 {
   claim result != exit_failed_check
-  claim if (run failed Rejected) { result == exit_rejected }
+  claim result == exit_rejected or not run failed Rejected
   claim after run(_) failed Rejected { mistakes } { print_mistakes(_, mistakes) called }
 
   options = cli.read<Options>("decodegen") catch e { return cli.report(e) }
