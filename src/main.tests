@@ -88,6 +88,15 @@ test "patterns that are rejected leave the previous decoder alone" with scenario
   })
 }
 
+test "a file whose lines end with CR isn't taken for one long comment" with scenarios {
+  with_patterns("# My console\rlow 0 x:15\rhigh 1 x:15\r", () => {
+    write_file("cpu.h", "previous")
+    stderr = "cpu.isa:1: error: a line ends with LF or CR LF, but this one is broken by a lone CR\n"
+    expect run_command("generate cpu.isa -o cpu.h") == CommandResult { exit_code: 1, stderr }
+    expect read_file("cpu.h") == "previous"
+  })
+}
+
 test "the decoder never overwrites the patterns" with scenarios {
   with_patterns(two_patterns, () => {
     expect run_command("generate cpu.isa -o ./cpu.isa")
