@@ -42,6 +42,11 @@ pub fn parse(text: Str) -> List<Pattern> {
     every each in result { each.has_one_owner_per_bit() }
   }
 
+  // No comment hides a pattern that its author sees on the next line.
+  claim if succeeds {
+    every line in lines { not syntax.is_broken(line) }
+  }
+
   claim if succeeds { result.all_distinct(each => each.constant_name()) }
   claim never panics
   claim terminates

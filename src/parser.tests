@@ -16,6 +16,43 @@ test "bits are read from the most significant down, however they're spaced" {
 expect parse("").is_empty()
 expect parse("a\rx:16 # comment\rb x:16").map(p => p.name) == ["a"]
 
+// The ways that a line can end in an editor, and whether a pattern file may use them.
+table Ending          | characters: Str | is_allowed: Bool {
+  lf                  | "\n"            | true
+  cr_lf               | "\r\n"          | true
+  converted_twice     | "\r\r\n"        | true
+  lf_cr               | "\n\r"          | true
+  new_page            | "\n\u{c}"       | true
+  cr                  | "\r"            | false
+  vertical_tab        | "\u{b}"         | false
+  form_feed           | "\u{c}"         | false
+  next_line           | "\u{85}"        | false
+  line_separator      | "\u{2028}"      | false
+  paragraph_separator | "\u{2029}"      | false
+}
+
+data SeenLine { has_pattern: Bool, has_comment: Bool, ending: Ending }
+
+test "however its lines end, a file gives every pattern or is refused" (lines: List<SeenLine>) {
+  var text = "", names = List<Text>()
+  for at, line in lines {
+    if line.has_pattern {
+      names.push("p{at}")
+      text.add("p{at} x:16")
+    }
+
+    if line.has_comment { text.add(" # Å — note") }
+    text.add(line.ending.characters)
+  }
+
+  patterns = parse(text) catch _ {
+    expect not lines.all(line => line.ending.is_allowed)
+    return
+  }
+
+  expect patterns.map(each => each.name) == names
+}
+
 test "every line that has a mistake is reported" {
   text = """
     short 0000 0000 0000 000

@@ -171,6 +171,17 @@ pub spec fn Line.describes(self, pattern: Pattern) -> Bool {
     and every field in pattern.fields { field.is_signed == (@signed else []).has(field.name) }
 }
 
+// An editor may show its text on two lines, since Unicode counts each of these as a line break.
+pub spec fn is_broken(line: [u8]) -> Bool {
+  text = line.trim()
+  text.contains("\r")
+    or text.contains("\u{b}")
+    or text.contains("\u{c}")
+    or text.contains("\u{85}")
+    or text.contains("\u{2028}")
+    or text.contains("\u{2029}")
+}
+
 // The words on the line with this number, without its comment. The first line is number 1.
 pub spec fn words_on(lines: [List<u8>], number: Int) -> List<List<u8>> {
   (lines.get(number - 1) else []).cut('#').0.word_list()
