@@ -25,7 +25,9 @@
 - A field's name has no `.`, and can't be `op`, a keyword of C or C++, a name from stdint.h or a
   common macro such as `NULL`.
 - A range runs from high to low. `x[0:2]` is refused as a likely slip, and `x[0|1|2]` reverses bits.
-- A line ends with LF or CR LF. A CR by itself counts as a space, so it doesn't end a comment.
+- A line ends with LF or CR LF. One that has another line break in it, even in its comment, is
+  refused: a lone CR, a vertical tab, a form feed, U+0085, U+2028 or U+2029. A CR or a form feed at
+  either end of a line counts as a space.
 - A line gets one error at most. Overlaps are reported once every line can be read, each on the later
   pattern's line, with the first pattern that it clashes with and the lowest word that they share.
 - A pattern that its special cases cover entirely is accepted, with a warning from `generate` and

@@ -62,6 +62,12 @@ pub fn parse(text: Str) -> List<Pattern> {
     invariant has_constants(by_constant, lines, index)
 
     line = index + 1
+    if line_break_in(content) is some(found) {
+      message = "a line ends with LF or CR LF, but this one is broken by {found.description}"
+      mistakes.push(Mistake { line, message })
+      continue
+    }
+
     (code, _) = content.cut('#')
     words = code.words().list()
     prove words == syntax.words_on(lines, line)
@@ -89,6 +95,24 @@ pub fn parse(text: Str) -> List<Pattern> {
   }
 
   patterns
+}
+
+// Some editors start a new line at these and some don't, so what follows one may be either a
+// pattern or the rest of a comment.
+table LineBreak       | character: Str | description: Str {
+  carriage_return     | "\r"           | "a lone CR"
+  vertical_tab        | "\u{b}"        | "a vertical tab"
+  form_feed           | "\u{c}"        | "a form feed"
+  next_line           | "\u{85}"       | "U+0085"
+  line_separator      | "\u{2028}"     | "U+2028"
+  paragraph_separator | "\u{2029}"     | "U+2029"
+}
+
+fn line_break_in(line: Str) -> LineBreak? {
+  claim (result is not none) == syntax.is_broken(line)
+
+  text = line.trim()
+  LineBreak.all.first_where(each => text.contains(each.character))
 }
 
 fn name_is_taken(later: Pattern, earlier: Pattern) -> Mistake {

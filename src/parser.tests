@@ -14,7 +14,20 @@ test "bits are read from the most significant down, however they're spaced" {
 }
 
 expect parse("").is_empty()
-expect parse("a\rx:16 # comment\rb x:16").map(p => p.name) == ["a"]
+
+test "a line that has a line break inside it gets one error, and doesn't take its name" {
+  (character, description) = each(
+    ("\r", "a lone CR"),
+    ("\u{b}", "a vertical tab"),
+    ("\u{c}", "a form feed"),
+    ("\u{85}", "U+0085"),
+    ("\u{2028}", "U+2028"),
+    ("\u{2029}", "U+2029"),
+  )
+  start = each("# comment", "a x:16 # comment", "a x:16", "a")
+  expect mistakes_in("\n{start}{character}b x:16\na x:16")
+    == ["2: a line ends with LF or CR LF, but this one is broken by {description}"]
+}
 
 // The ways that a line can end in an editor, and whether a pattern file may use them.
 table Ending          | characters: Str | is_allowed: Bool {

@@ -173,6 +173,8 @@ pub spec fn Line.describes(self, pattern: Pattern) -> Bool {
 
 // An editor may show its text on two lines, since Unicode counts each of these as a line break.
 pub spec fn is_broken(line: [u8]) -> Bool {
+  opaque
+
   text = line.trim()
   text.contains("\r")
     or text.contains("\u{b}")
@@ -182,12 +184,17 @@ pub spec fn is_broken(line: [u8]) -> Bool {
     or text.contains("\u{2029}")
 }
 
-// The words on the line with this number, without its comment. The first line is number 1.
+// The first line is number 1.
+pub spec fn text_on(lines: [List<u8>], number: Int) -> [u8] { lines.get(number - 1) else [] }
+
+// The words on a line, without its comment.
 pub spec fn words_on(lines: [List<u8>], number: Int) -> List<List<u8>> {
-  (lines.get(number - 1) else []).cut('#').0.word_list()
+  text_on(lines, number).cut('#').0.word_list()
 }
 
-pub spec fn is_blank(lines: [List<u8>], number: Int) -> Bool { words_on(lines, number).size == 0 }
+pub spec fn is_blank(lines: [List<u8>], number: Int) -> Bool {
+  not is_broken(text_on(lines, number)) and words_on(lines, number).size == 0
+}
 
 pub spec fn line_at(lines: [List<u8>], number: Int) -> Line {
   words = words_on(lines, number)
@@ -198,10 +205,14 @@ pub spec fn constant_of(name: [u8]) -> List<u8> {
   name.map(c => if c == '.' { '_' } else { c.upper_ascii() })
 }
 
-// It's valid, and no valid line above it has a name that gives the same constant.
+pub spec fn is_readable(lines: [List<u8>], number: Int) -> Bool {
+  not is_broken(text_on(lines, number)) and line_at(lines, number).is_valid()
+}
+
+// It's readable, and no readable line above it has a name that gives the same constant.
 pub spec fn is_usable(lines: [List<u8>], number: Int) -> Bool {
-  line_at(lines, number).is_valid() and every above in 1..number {
-    if line_at(lines, above).is_valid() {
+  is_readable(lines, number) and every above in 1..number {
+    if is_readable(lines, above) {
       constant_of(line_at(lines, above).name) != constant_of(line_at(lines, number).name)
     }
   }

@@ -49,11 +49,11 @@ proof fn signs_change_no_bit(before: [Field], after: [Field], bits: [Written]) {
   claim syntax.has_field_bits(after, bits)
 }
 
-// The keys are the constants of the valid lines among the first `count`.
+// The keys are the constants of the readable lines among the first `count`.
 spec fn has_constants(by_constant: Map<Text, Size>, lines: [List<u8>], count: Int) -> Bool {
   every key: Text {
     by_constant.has(key) == any line in 1..count + 1 {
-      syntax.line_at(lines, line).is_valid()
+      syntax.is_readable(lines, line)
         and syntax.constant_of(syntax.line_at(lines, line).name) == key
     }
   }
