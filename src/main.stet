@@ -72,9 +72,17 @@ fn print_mistakes(file: cli.File, mistakes: [Mistake]) {
 fn run(command: Command) {
   claim never fails FailedCheck
 
+  // No command succeeds unless the patterns are accepted, and no mistake is dropped on the way out.
+  claim if succeeds { InstructionSet.new returned _ }
+  claim before InstructionSet.new(patterns) { last parser.parse returned all and all == patterns }
+  claim every parser.parse(_) failed found { fails Rejected(passed_on) and passed_on == found }
+  claim every InstructionSet.new(_) failed found {
+    fails Rejected(passed_on) and passed_on == found
+  }
+
   // The header, the summary and the gaps are for the patterns that were read from the file.
   claim before parser.parse(text) {
-    last io.read_text(_, _) returned contents and contents == text
+    last io.read_text(command.patterns_file().path(), _) returned contents and contents == text
   }
 
   claim before c_header.render(checked, _) {
@@ -118,6 +126,7 @@ fn run(command: Command) {
 }
 
 fn main() -> u8 {
+  claim run called or cli.report called
   claim result != exit_failed_check
   claim result == exit_rejected or not run failed Rejected
   claim after run(_) failed Rejected { mistakes } { print_mistakes(_, mistakes) called }
