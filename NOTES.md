@@ -6,6 +6,9 @@
 - **Does a third pattern settle an overlap?** Two patterns may cross, with a third that covers just
   the words that they share. Every word would then have a most specific pattern, but SPEC.md rejects
   an overlap unless one of the two lies strictly inside the other, so they're rejected.
+- **Should a file with no patterns be refused?** SPEC.md doesn't say, so it's accepted, and every
+  word is illegal. If the file was emptied by accident, `generate -o` replaces a good header with
+  that decoder, and doesn't warn. It could warn, or refuse the file.
 
 ## Rules that must always hold
 1. Every word decodes to the most specific pattern that matches it, whatever order I list them in.
@@ -32,7 +35,6 @@
   pattern's line, with the first pattern that it clashes with and the lowest word that they share.
 - A pattern that its special cases cover entirely is accepted, with a warning from `generate` and
   `check`.
-- A file with no patterns is accepted, and every word is illegal.
 - Fields of the same name share one member of the struct. It's an `int32_t`, or an `int64_t` if an
   unsigned one has bit 31. It's 0 for an instruction that doesn't have the field.
 - `generate` prints the header unless it's given `-o`, which may not name the pattern file.

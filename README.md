@@ -35,7 +35,9 @@ patterns may share a word only if one lies strictly inside the other. Adding
     cpu.isa:5: error: 'discard' overlaps 'move' on line 2, and neither lies inside the other: both match 0x1000 (0001 0000 0000 0000)
 
 ## Using the decoder
-The header is C99, and works in C++ too. Without `--prefix`, its names begin with `isa`.
+The header is C99, and works in C++ too. Without `--prefix`, its names begin with `isa`. If you
+include two decoders, give each its own prefix, or the compiler will skip the second. A field
+becomes a member of a struct, so don't name one after a macro that you use, such as complex.h's `I`.
 
 ```c
 #include <stdio.h>
@@ -54,12 +56,15 @@ This prints `beqz r3, -4`. `pixie_identify(word)` returns just the `op`.
 - **Reading.** A file is read exactly when each line is blank, or follows the syntax and has a name
   of its own. Otherwise each line that doesn't gets one error, and no other line does. If it's read,
   each line that isn't blank gives one pattern, with the name, fixed bits, fields and signs that are
-  written there. No bit of a word has two owners, and no bit of a value is given twice. The syntax
-  is as src/syntax.stet states it. Which field names C reserves is only tested.
-- **Overlaps.** Patterns are accepted exactly when every two either share no word or lie one
-  strictly inside the other. Otherwise each pattern that clashes with one above it gets one error,
-  which names the first of those and the lowest word that they share. Every error is printed, and
-  the exit code is 1.
+  written there. No bit of a word has two owners, and no bit of a value is given twice. A line that
+  has a stray line break inside it, such as a lone CR, gets an error, so a comment can't hide the
+  next pattern. The syntax is as src/syntax.stet states it.
+  Which field names C reserves is only tested.
+- **Overlaps.** Once the file is read, its patterns are accepted exactly when every two either share
+  no word or lie one strictly inside the other. Otherwise each pattern that clashes with one above
+  it gets one error, which names the first of those and the lowest word that they share.
+- **Errors.** Whichever the command, every error of those two kinds is printed, and the exit code
+  is 1.
 - **Switches.** They take each word to the most specific pattern that matches it, and call it
   illegal exactly when none does. No switch has the same case twice.
 - **Fields.** The shifts and masks put each bit where the pattern says, and leave 0 in those that it
