@@ -58,8 +58,8 @@ This prints `beqz r3, -4`. `pixie_identify(word)` returns just the `op`.
   each line that isn't blank gives one pattern, with the name, fixed bits, fields and signs that are
   written there. No bit of a word has two owners, and no bit of a value is given twice. A line that
   has a stray line break inside it, such as a lone CR, gets an error, so a comment can't hide the
-  next pattern. The syntax is as src/syntax.stet states it.
-  Which field names C reserves is only tested.
+  next pattern. The syntax is as src/syntax.stet states it. Which field names C reserves is only
+  tested.
 - **Overlaps.** Once the file is read, its patterns are accepted exactly when every two either share
   no word or lie one strictly inside the other. Otherwise each pattern that clashes with one above
   it gets one error, which names the first of those and the lowest word that they share.
