@@ -1,16 +1,12 @@
 # Notes
 
 ## Open questions
-- **Which language is the emulator in?** SPEC.md doesn't say. The decoder is written as one C header,
-  which C++ can include too.
-- **Does a third pattern settle an overlap?** Two patterns may cross, with a third that covers just
-  the words that they share. Every word would then have a most specific pattern, but SPEC.md rejects
-  an overlap unless one of the two lies strictly inside the other, so they're rejected.
-- **Should a file with no patterns be refused?** SPEC.md doesn't say, so it's accepted, and every
-  word is illegal. If the file was emptied by accident, `generate -o` replaces a good header with
-  that decoder, and doesn't warn. It could warn, or refuse the file.
+None.
 
 ## Rules that must always hold
+A pattern matches a word when its fixed bits match and all its conditions hold. One lies strictly
+inside another when the other matches all of its words, and more, however the two are written.
+
 1. Every word decodes to the most specific pattern that matches it, whatever order I list them in.
 2. A word is illegal exactly when none of my patterns matches it.
 3. Two patterns that share a word are rejected, with a word that matches both, unless one lies
@@ -21,8 +17,13 @@
    fails leaves my patterns and my previous decoder as they were.
 7. Each line that I write a pattern on gives just that pattern, or an error. No bit of the word has
    two owners, and no bit of a field's value is given twice.
+8. No word decodes to a pattern unless all of that pattern's conditions are true of the field values
+   that the decoder returns.
 
 ## Other rules
+- The header is the only output.
+- Two patterns that cross are rejected even if a third covers just the words that they share.
+- A file with no patterns is accepted, and every word is illegal.
 - An instruction's name is an ASCII letter, and then letters, digits, `_` or `.`. Its constant is in
   capitals with `_` for `.`, and two names that give the same constant are refused.
 - A field's name has no `.`, and can't be `op`, a keyword of C or C++, a name from stdint.h or a
@@ -33,6 +34,14 @@
   either end of a line counts as a space.
 - A line gets one error at most. Overlaps are reported once every line can be read, each on the later
   pattern's line, with the first pattern that it clashes with and the lowest word that they share.
+- A line's conditions are all read before any is judged. Then the first that rules out no word by
+  itself is the error, and otherwise that they leave no word. Such a line doesn't take its name.
+- A condition's number may be of any size, and its hex digits in either case. `0X1`, `+1` and `00`
+  are refused.
+- Two patterns that match the very same words are said to have "the same fixed bits" only if neither
+  has a condition.
+- The header tests a pattern's conditions in one place at most, and not at all if they only fix more
+  bits, as `rd == 3` does. The comment beside its constant has them as they were written.
 - A pattern that its special cases cover entirely is accepted, with a warning from `generate` and
   `check`.
 - Fields of the same name share one member of the struct. It's an `int32_t`, or an `int64_t` if an
