@@ -1,9 +1,10 @@
 // Reads a pattern file. Each line has an instruction's name, and then its bits from 15 down to 0:
 //
-//   beq  0011 offset[8:5] cond:3 - offset[1|4:2]  signed offset
-part proofs/parser
+//   beq  0011 offset[8:5] cond:3 - offset[1|4:2]  signed offset  if offset != 0
+part condition_parser, proofs/parser
 
 import ./c_names
+import ./condition { Comparison, Condition, Operand }
 import ./encoding { Encoding, any_word, word_size }
 import ./field { Field, FieldBit, ValueBit, max_value_bit }
 import ./pattern { Mistake, Pattern, Rejected }
@@ -120,11 +121,28 @@ fn name_is_taken(later: Pattern, earlier: Pattern) -> Mistake {
   Mistake { line: later.line, message }
 }
 
-fn parse_pattern(name: Str, parts: [Str], line: Int) -> Pattern {
-  claim succeeds == syntax.line_of(name, parts).is_valid()
+fn parse_pattern(name: Str, rest: [Str], line: Int) -> Pattern {
+  claim succeeds == syntax.line_of(name, rest).is_valid()
   claim if succeeds {
-    result.line == line and syntax.line_of(name, parts).describes(result)
+    result.line == line and syntax.line_of(name, rest).describes(result)
   }
+
+  if_at = rest.find("if") else rest.size
+  var pattern = parse_layout(name, rest[..if_at], line)
+  if if_at < rest.size {
+    pattern.conditions = parse_conditions(rest[if_at + 1..], pattern.fields)
+  }
+
+  pattern
+}
+
+fn parse_layout(name: Str, parts: [Str], line: Int) -> Pattern {
+  claim succeeds == syntax.layout_of(name, parts).is_valid()
+  claim if succeeds {
+    result.line == line and syntax.layout_of(name, parts).describes(result)
+  }
+
+  claim if succeeds { result.conditions.is_empty() }
 
   if not is_instruction_name(name) {
     fail BadLine { message: "a line starts with an instruction's name, but this has '{name}'" }

@@ -171,3 +171,65 @@ test "a name is taken only by a line that can be read" {
 }
 
 expect parse("\u{feff}first x:16\n").map(p => (p.name, p.line)) == [("first", 1)]
+
+// Returns the values of the word's low byte for which the pattern on this line matches.
+fn low_bytes_matched(line: Str) -> List<Int> {
+  [only] = (parse(line) catch _ { panic("the test has a typo") }) else panic("one line")
+  List.filled_by(256, byte => byte).filter(byte => only.matches(u16(byte)))
+}
+
+test low_bytes_matched {
+  "a 0000000000000 x:3 if x == 2"                       => [2]
+  "a 0000000000000 x:3 if x != 0"                       => [1, 2, 3, 4, 5, 6, 7]
+  "a 0000000000000 x:3 if x < 2"                        => [0, 1]
+  "a 0000000000000 x:3 if x <= 2"                       => [0, 1, 2]
+  "a 0000000000000 x:3 if x > 5"                        => [6, 7]
+  "a 0000000000000 x:3 if x >= 5  # and x == 6"         => [5, 6, 7]
+  "a 0000000000000 x:3 signed x if x < -0x2"            => [4, 5]
+  "a 0000000000000 x:3 signed x if x >= -1 and x != -0" => [1, 2, 3, 7]
+  "a 0000000000000 x[4:2] if x > 0x0a and x < 0x1C"     => [3, 4, 5, 6]
+  "a 0000000000000 x[31:29] if x >= 3221225472"         => [6, 7]
+  "a 000000000000 x:2 y:2 if x > y and y != 0"          => [9, 13, 14]
+  "if 000000000000 x[2:1] y:2 signed y if x <= y"       => [0, 1]
+}
+
+test "anything else after 'if' is the line's one error" {
+  shape = "'if' needs conditions of three words, as in 'if rd != 0 and rd < rs'"
+  (words, message) = each(
+    ("", shape),
+    ("x", shape),
+    ("x!=0", shape),
+    ("x != 0 and", shape),
+    ("and x != 0", shape),
+    ("x != 0 y != 0", shape),
+    ("x != 0 or y != 0", shape),
+    ("x != 0 if y != 0", shape),
+    ("x != 0 signed x", shape),
+    ("0 < x < 9", shape),
+    ("0 != x", "a condition starts with '0', which isn't a field here"),
+    ("x != 0 and X != 0", "a condition starts with 'X', which isn't a field here"),
+    ("x = 0", "expected ==, !=, <, <=, > or >=, but found '='"),
+    ("x == 0010", "'0010' looks like bits: write a decimal with no leading 0, or hex"),
+    ("x == -00", "'-00' looks like bits: write a decimal with no leading 0, or hex"),
+  )
+  expect mistakes_in("a x:8 y:8 if {words}") == ["1: {message}"]
+}
+
+test "a condition ends with a number or a field" {
+  word =
+    each("z", "-y", "-", "--1", "+1", "0x", "0X1", "0x-1", "0xG", "0b1", "1f", "1_0", "1.0", "é")
+  expect mistakes_in("a x:8 y:8 if x == {word}")
+    == ["1: expected a number or one of the line's fields, but found '{word}'"]
+}
+
+test "'if' ends the bits and the signed list" {
+  expect mistakes_in("a x:8 if x != 0 y:8") == ["1: 'a' has 8 bits, but a word has 16"]
+  expect mistakes_in("a x:16 signed if x != 0")
+    == ["1: 'signed' needs the names of fields after it"]
+}
+
+test "a damaged condition is read or refused, and never crashes" (position: u8, damage: Text) {
+  words = "x >= -0x10 and y != x"
+  at = Int(position) % words.size
+  _ = mistakes_in("a x:8 y:8 signed x if {words[..at]}{damage}{words[at + 1..]}")
+}

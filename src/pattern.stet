@@ -1,9 +1,20 @@
 // An instruction as its author described it.
+import ./condition { Condition }
 import ./encoding { Encoding }
 import ./field { Field }
 import ./syntax
 
-pub data Pattern { name: Text, line: Int, encoding: Encoding, fields: List<Field> = [] }
+pub data Pattern {
+  name: Text,
+  line: Int,
+  encoding: Encoding,  // Its fixed bits.
+  fields: List<Field> = [],
+  conditions: List<Condition> = [],
+}
+
+pub fn Pattern.matches(self, word: u16) -> Bool {
+  @encoding.matches(word) and @conditions.all(condition => condition.holds(word))
+}
 
 // Something that's wrong with a line of the pattern file.
 pub data Mistake { line: Int, message: Text }

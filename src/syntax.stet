@@ -1,6 +1,7 @@
 // What a pattern file means, as README.md describes it. The parser is proved against this, so it
 // must not share the parser's code.
 import ./c_names
+import ./condition { Comparison, Condition, Operand }
 import ./encoding { Encoding }
 import ./field { Field, FieldBit }
 import ./pattern { Pattern }
@@ -84,12 +85,21 @@ pub spec fn written_in(part: [u8]) -> List<Written> {
 }
 
 // A line's words are the instruction's name, its parts, and perhaps `signed` and some names.
-pub spec data Line { name: List<u8>, parts: List<List<u8>>, signed: List<List<u8>>? }
+pub spec data Layout { name: List<u8>, parts: List<List<u8>>, signed: List<List<u8>>? }
+
+pub spec fn layout_of(name: [u8], rest: [List<u8>]) -> Layout {
+  at = rest.find_where(word => word == "signed")
+    else return Layout { name, parts: rest, signed: none }
+  Layout { name, parts: rest[..at], signed: rest[at + 1..] }
+}
+
+// After those, it may have `if` and the words of its conditions.
+pub spec data Line { layout: Layout, conditions: List<List<u8>>? }
 
 pub spec fn line_of(name: [u8], rest: [List<u8>]) -> Line {
-  at = rest.find_where(word => word == "signed")
-    else return Line { name, parts: rest, signed: none }
-  Line { name, parts: rest[..at], signed: rest[at + 1..] }
+  at = rest.find_where(word => word == "if")
+    else return Line { layout: layout_of(name, rest), conditions: none }
+  Line { layout: layout_of(name, rest[..at]), conditions: rest[at + 1..] }
 }
 
 // What's written for each bit of the word, from 15 down.
@@ -115,7 +125,7 @@ pub spec fn has_field(bits: [Written], name: [u8]) -> Bool {
   any bit in bits { bit is :field_bit(owner, _) and owner == name }
 }
 
-pub spec fn Line.is_valid(self) -> Bool {
+pub spec fn Layout.is_valid(self) -> Bool {
   opaque
 
   claim if result { @name.size > 0 }
@@ -158,8 +168,7 @@ pub spec fn has_field_bits(fields: [Field], bits: [Written]) -> Bool {
     }
 }
 
-// The pattern says just what the line does.
-pub spec fn Line.describes(self, pattern: Pattern) -> Bool {
+pub spec fn Layout.describes(self, pattern: Pattern) -> Bool {
   opaque
 
   claim if result { pattern.name == @name }
@@ -169,6 +178,96 @@ pub spec fn Line.describes(self, pattern: Pattern) -> Bool {
     and has_fixed_bits(pattern.encoding, bits)
     and has_field_bits(pattern.fields, bits)
     and every field in pattern.fields { field.is_signed == (@signed else []).has(field.name) }
+}
+
+spec fn without_sign(number: [u8]) -> [u8] {
+  if number.starts_with("-") { number[1..] } else { number }
+}
+
+spec fn are_digits(digits: [u8], radix: Int) -> Bool {
+  require 2 <= radix <= 36
+
+  digits.size > 0 and every c in digits { c.to_digit(radix) is not none }
+}
+
+// It's decimal with no leading zero, or hex after 0x, and may have a minus sign.
+pub spec fn is_number(word: [u8]) -> Bool {
+  rest = without_sign(word)
+  if rest.starts_with("0x") { return are_digits(rest[2..], 16) }
+  are_digits(rest, 10) and (rest.size == 1 or rest[0] != '0')
+}
+
+// One that's too large for an Int counts as the largest, which is far beyond any field's value too.
+spec fn value_of(number: [u8]) -> Int {
+  rest = without_sign(number)
+  digits = if rest.starts_with("0x") { rest[2..].parse_digits(16) } else { rest.parse_digits(10) }
+  size = digits else Int.max_value()
+  if number.starts_with("-") { -size } else { size }
+}
+
+pub spec fn is_condition(left: [u8], symbol: [u8], right: [u8], names: [List<u8>]) -> Bool {
+  names.has(left)
+    and (any each in Comparison.all { each.symbol == symbol })
+    and (names.has(right) or is_number(right))
+}
+
+// Each has three words, and `and` comes between them.
+pub spec fn are_conditions(words: [List<u8>], names: [List<u8>]) -> Bool {
+  words.size % 4 == 3
+    and (every at in 0..words.size / 4 { words[4 * at + 3] == "and" })
+    and every at in 0..(words.size + 1) / 4 {
+      is_condition(words[4 * at], words[4 * at + 1], words[4 * at + 2], names)
+    }
+}
+
+pub spec fn is_operand(operand: Operand, word: [u8], fields: [Field]) -> Bool {
+  match operand {
+    :field(field) => fields.has(field) and field.name == word
+    :number(number) => number == value_of(word) and every field in fields { field.name != word }
+  }
+}
+
+pub spec fn is_written_as(
+  condition: Condition,
+  left: [u8],
+  symbol: [u8],
+  right: [u8],
+  fields: [Field],
+) -> Bool {
+  fields.has(condition.left)
+    and condition.left.name == left
+    and condition.comparison.symbol == symbol
+    and is_operand(condition.right, right, fields)
+    and condition.text == left + " " + symbol + " " + right
+}
+
+pub spec fn has_conditions(conditions: [Condition], words: [List<u8>], fields: [Field]) -> Bool {
+  conditions.size == (words.size + 1) / 4 and every at, condition in conditions {
+    is_written_as(condition, words[4 * at], words[4 * at + 1], words[4 * at + 2], fields)
+  }
+}
+
+spec fn Layout.field_names(self) -> List<List<u8>> {
+  written_in_all(@parts).flat_map(bit => if bit is :field_bit(name, _) { [name] } else { [] })
+}
+
+// The pattern says just what the line does.
+pub spec fn Line.describes(self, pattern: Pattern) -> Bool {
+  opaque
+
+  claim if result { pattern.name == @layout.name }
+
+  @layout.describes(pattern)
+    and has_conditions(pattern.conditions, @conditions else [], pattern.fields)
+}
+
+pub spec fn Line.is_valid(self) -> Bool {
+  opaque
+
+  claim if result { @layout.name.size > 0 }
+
+  @layout.is_valid()
+    and if @conditions is some(words) { are_conditions(words, @layout.field_names()) }
 }
 
 // An editor may show its text on two lines, since Unicode counts each of these as a line break.
@@ -213,7 +312,8 @@ pub spec fn is_readable(lines: [List<u8>], number: Int) -> Bool {
 pub spec fn is_usable(lines: [List<u8>], number: Int) -> Bool {
   is_readable(lines, number) and every above in 1..number {
     if is_readable(lines, above) {
-      constant_of(line_at(lines, above).name) != constant_of(line_at(lines, number).name)
+      constant_of(line_at(lines, above).layout.name)
+        != constant_of(line_at(lines, number).layout.name)
     }
   }
 }

@@ -54,7 +54,7 @@ spec fn has_constants(by_constant: Map<Text, Size>, lines: [List<u8>], count: In
   every key: Text {
     by_constant.has(key) == any line in 1..count + 1 {
       syntax.is_readable(lines, line)
-        and syntax.constant_of(syntax.line_at(lines, line).name) == key
+        and syntax.constant_of(syntax.line_at(lines, line).layout.name) == key
     }
   }
 }
@@ -89,3 +89,5 @@ proof fn described_bits_have_one_owner(line: syntax.Line, pattern: Pattern) {
   require line.describes(pattern)
   claim pattern.has_one_owner_per_bit()
 }
+
+spec fn names_of(fields: [Field]) -> List<List<u8>> { fields.map(field => field.name) }
