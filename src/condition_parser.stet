@@ -52,3 +52,18 @@ fn parse_operand(word: Str, fields: [Field]) -> Operand {
   size = digits.parse_digits(radix) else Int.max_value()
   :number(if word.starts_with("-") { -size } else { size })
 }
+
+fn check_conditions(pattern: Pattern) {
+  claim succeeds == pattern.has_useful_conditions()
+
+  words = pattern.encoding.words()
+  for condition in pattern.conditions {
+    if words.all(word => condition.holds(word)) {
+      fail BadLine { message: "'{condition.text}' is always true here, so it rules nothing out" }
+    }
+  }
+
+  if not words.any(word => pattern.matches(word)) {
+    fail BadLine { message: "the conditions of '{pattern.name}' leave no word" }
+  }
+}

@@ -92,6 +92,12 @@ pub fn Encoding.settings_of(self, group: u16) -> List<u16> {
   settings
 }
 
+pub fn Encoding.words(self) -> List<u16> {
+  claim every word: u16 { result.has(word) == @matches(word) }
+
+  @settings_of(0xFFFF)
+}
+
 // How many words it matches.
 pub fn Encoding.size(self) -> Int { 1 << (~@mask).count_ones() }
 

@@ -40,7 +40,9 @@ pub fn parse(text: Str) -> List<Pattern> {
   }
 
   claim if succeeds {
-    every each in result { each.has_one_owner_per_bit() }
+    every each in result {
+      each.has_one_owner_per_bit() and each.has_useful_conditions()
+    }
   }
 
   // No comment hides a pattern that its author sees on the next line.
@@ -131,6 +133,7 @@ fn parse_pattern(name: Str, rest: [Str], line: Int) -> Pattern {
   var pattern = parse_layout(name, rest[..if_at], line)
   if if_at < rest.size {
     pattern.conditions = parse_conditions(rest[if_at + 1..], pattern.fields)
+    check_conditions(pattern)
   }
 
   pattern

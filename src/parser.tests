@@ -233,3 +233,37 @@ test "a damaged condition is read or refused, and never crashes" (position: u8, 
   at = Int(position) % words.size
   _ = mistakes_in("a x:8 y:8 signed x if {words[..at]}{damage}{words[at + 1..]}")
 }
+
+test "a condition that rules nothing out by itself is quoted" {
+  (parts, quoted) = each(
+    ("rd:8 imm:8 signed imm if rd != 0 and imm   != 0xFF", "imm != 0xFF"),
+    ("x:16 if x >= 0", "x >= 0"),
+    ("x:16 if x == x", "x == x"),
+    ("x[16:1] if x != 3", "x != 3"),
+    ("x[31:16] signed x if x >= -0x80000000", "x >= -0x80000000"),
+    ("x:16 if x < 99999999999999999999999", "x < 99999999999999999999999"),
+    ("x:16 if x > -0xFFFFFFFFFFFFFFFFF", "x > -0xFFFFFFFFFFFFFFFFF"),
+    ("x:16 if x < 0 and x != -1 and x != -2", "x != -1"),
+  )
+  expect mistakes_in("a {parts}") == ["1: '{quoted}' is always true here, so it rules nothing out"]
+}
+
+test "conditions that leave no word are refused" {
+  parts = each(
+    "1000 offset[8:1] rs:4 if offset > 2 and offset < 4",
+    "x:8 y:8 if x < y and y < x",
+    "x:16 if x != x",
+    "x:16 if x == 18446744073709551617",
+  )
+  expect mistakes_in("a {parts}") == ["1: the conditions of 'a' leave no word"]
+}
+
+expect mistakes_in("a x:16 if x > 1 and x > 2 and x > 2").is_empty()
+expect mistakes_in("a x:16 if x != 0xFFFF\nb x:16 if x == 0xFFFF").is_empty()
+
+test "conditions are all read before any is judged, and a bad one doesn't take the name" {
+  expect mistakes_in("a x:16 if x >= 0 and y == 1\na x:16 if x < 0\na x:16") == [
+    "1: a condition starts with 'y', which isn't a field here",
+    "2: the conditions of 'a' leave no word",
+  ]
+}

@@ -16,6 +16,17 @@ pub fn Pattern.matches(self, word: u16) -> Bool {
   @encoding.matches(word) and @conditions.all(condition => condition.holds(word))
 }
 
+pub spec fn Pattern.has_a_word(self) -> Bool {
+  any word: u16 { @matches(word) }
+}
+
+// Each condition by itself rules out a word that has the fixed bits, and together they leave one.
+pub spec fn Pattern.has_useful_conditions(self) -> Bool {
+  @has_a_word() and every condition in @conditions {
+    any word: u16 { @encoding.matches(word) and not condition.holds(word) }
+  }
+}
+
 // Something that's wrong with a line of the pattern file.
 pub data Mistake { line: Int, message: Text }
 

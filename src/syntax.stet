@@ -267,7 +267,10 @@ pub spec fn Line.is_valid(self) -> Bool {
   claim if result { @layout.name.size > 0 }
 
   @layout.is_valid()
-    and if @conditions is some(words) { are_conditions(words, @layout.field_names()) }
+    and (if @conditions is some(words) { are_conditions(words, @layout.field_names()) })
+    and every pattern: Pattern {
+      if @describes(pattern) { pattern.has_useful_conditions() }
+    }
 }
 
 // An editor may show its text on two lines, since Unicode counts each of these as a line break.
