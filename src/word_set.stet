@@ -1,0 +1,102 @@
+// The words that a pattern matches, worked out once so that patterns are quick to compare.
+part proofs/word_set
+
+import bitset { BitSet }
+import ./encoding { Encoding, inner_fixes_more, word_count }
+import ./pattern { Pattern }
+
+pub type WordSet {
+  pub readonly hull: Encoding,  // Every bit on which all of the words agree.
+  members: BitSet?,             // This is none if the set has every word of its hull.
+  pub readonly rank: Int,       // A set that lies strictly inside another has a higher rank.
+}
+  claim is_hull(@hull, @members)
+  claim @rank == rank_of(@hull, @members)
+
+pub spec fn WordSet.is_of(self, pattern: Pattern) -> Bool {
+  every word: u16 { @has(word) == pattern.matches(word) }
+}
+
+pub fn WordSet.new(pattern: Pattern) -> WordSet {
+  proved require pattern.has_a_word()
+  claim result.is_of(pattern)
+
+  if pattern.conditions.is_empty() { return WordSet.whole(pattern.encoding) }
+
+  words = pattern.encoding.words().filter(word => pattern.matches(word))
+  hull = hull_of(words)
+  var members = BitSet.new()
+  for word in words { members.add(word) }
+  if hull.words().all(word => members.has(word)) { return WordSet.whole(hull) }
+
+  WordSet { hull, members, rank: hull.mask.count_ones() * rank_step + count_missing(members) }
+}
+
+// One more fixed bit outranks any number of missing words.
+const rank_step = word_count + 1
+
+fn WordSet.whole(hull: Encoding) -> WordSet {
+  claim every word: u16 { result.has(word) == hull.matches(word) }
+
+  WordSet { hull, members: none, rank: hull.mask.count_ones() * rank_step }
+}
+
+fn hull_of(words: [u16]) -> Encoding {
+  require words.size > 0
+  claim every word in words { result.matches(word) }
+  claim every outer: Encoding {
+    if every word in words { outer.matches(word) } { result.is_within(outer) }
+  }
+
+  var mask: u16 = 0xFFFF
+  for word in words { mask &= ~(word ^ words[0]) }
+  Encoding { mask, bits: words[0] & mask }
+}
+
+fn count_missing(members: BitSet) -> Int {
+  claim result == missing_from(members)
+
+  var missing = 0
+  for word in 0..word_count {
+    if not members.has(word) { missing += 1 }
+  }
+
+  missing
+}
+
+pub fn WordSet.has(self, word: u16) -> Bool {
+  if @members is some(members) { members.has(word) } else { @hull.matches(word) }
+}
+
+// Some words of its hull aren't in it, so it can't be told by its bits alone.
+pub fn WordSet.has_holes(self) -> Bool { @members is not none }
+
+pub fn WordSet.is_within(self, outer: WordSet) -> Bool {
+  claim result == every word: u16 {
+    if @has(word) { outer.has(word) }
+  }
+
+  if not @hull.is_within(outer.hull) { return false }
+  allowed = outer.members else return true
+  members = @members else return @hull.words().all(word => allowed.has(word))
+  allowed.has_all(members)
+}
+
+pub fn WordSet.meets(self, other: WordSet) -> Bool {
+  claim result == any word: u16 { @has(word) and other.has(word) }
+
+  if @members is some(mine) and other.members is some(theirs) { return mine.has_any(theirs) }
+  @lowest_shared(other) is not none
+}
+
+pub fn WordSet.lowest_shared(self, other: WordSet) -> u16? {
+  claim if result is some(word) { @has(word) and other.has(word) }
+  claim every word: u16 {
+    if @has(word) and other.has(word) { result is some(lowest) and lowest <= word }
+  }
+
+  lowest = try @hull.shared_word(other.hull)
+  if @has(lowest) and other.has(lowest) { return lowest }
+  in_both_hulls = Encoding { mask: @hull.mask | other.hull.mask, bits: lowest }
+  in_both_hulls.words().filter(word => @has(word) and other.has(word)).min()
+}
