@@ -2,9 +2,12 @@
 import ./encoding { Encoding, word_count }
 import ./extractor { Extractor }
 import ./field { Field }
-import ./instruction_set { InstructionSet, is_right_answer, lies_strictly_inside }
+import ./instruction_set {
+  InstructionSet, is_right_answer, lies_strictly_inside, ranks_follow_nesting,
+}
 import ./pattern { Pattern }
 import ./switch_tree { Node }
+import ./word_set
 
 spec fn are_right_fields(fields: [Field], word: u16, extractors: [Extractor]) -> Bool {
   extractors.size == fields.size and every at in 0..fields.size {
@@ -20,7 +23,7 @@ spec fn decodes_right(
 ) -> Bool {
   answer = tree.answer_for(word)
   extractors.size == patterns.size
-    and is_right_answer(patterns.map(each => each.encoding), word, answer)
+    and is_right_answer(patterns, word, answer)
     and if answer is some(at) { are_right_fields(patterns[at].fields, word, extractors[at]) }
 }
 
@@ -43,15 +46,15 @@ pub fn generate(set: InstructionSet) -> Decoder {
   claim terminates
 
   extractors = set.patterns.map(each => each.fields.map(field => Extractor(field)))
-  check_every_word(set.patterns, switch_tree.build(set), extractors)
+  check_every_word(set, switch_tree.build(set), extractors)
 }
 
 // Each of its words also matches one of its special cases.
 pub spec fn is_covered(general: Pattern, patterns: [Pattern]) -> Bool {
   every word: u16 {
-    if general.encoding.matches(word) {
+    if general.matches(word) {
       any special in patterns {
-        special.encoding.matches(word) and lies_strictly_inside(special.encoding, general.encoding)
+        special.matches(word) and lies_strictly_inside(special, general)
       }
     }
   }
@@ -89,39 +92,42 @@ pub fn Decoder.hidden_patterns(self) -> List<Pattern> {
 }
 
 fn check_every_word(
-  take patterns: List<Pattern>,
+  set: InstructionSet,
   take tree: Node,
   take extractors: List<List<Extractor>>,
 ) -> Decoder {
-  require extractors.size == patterns.size
-  claim succeeds == every word: u16 { decodes_right(old patterns, old tree, old extractors, word) }
-  claim if succeeds { result.patterns == old patterns }
+  require extractors.size == set.patterns.size
+  claim succeeds == every word: u16 { decodes_right(set.patterns, old tree, old extractors, word) }
+  claim if succeeds { result.patterns == set.patterns }
 
-  encodings = patterns.map(each => each.encoding)  // Packed together, these are quicker to scan.
+  hulls = set.words.map(each => each.hull)  // Packed together, these are quicker to scan.
   for number in 0..word_count {
     word = u16(number)
     answer = tree.identify(word)
-    if not check_answer(encodings, word, answer) { fail FailedCheck { word } }
-    if answer is some(at) and not check_fields(patterns[at].fields, word, extractors[at]) {
+    if not check_answer(set, hulls, word, answer) { fail FailedCheck { word } }
+    if answer is some(at) and not check_fields(set.patterns[at].fields, word, extractors[at]) {
       fail FailedCheck { word }
     }
   }
 
-  Decoder { patterns, tree, extractors }
+  Decoder { patterns: set.patterns, tree, extractors }
 }
 
-fn check_answer(encodings: [Encoding], word: u16, answer: Size?) -> Bool {
-  claim result == is_right_answer(encodings, word, answer)
+fn check_answer(set: InstructionSet, hulls: [Encoding], word: u16, answer: Size?) -> Bool {
+  proved require hulls == set.words.map(each => each.hull)
+  claim result == is_right_answer(set.patterns, word, answer)
 
-  at = answer else return not encodings.any(each => each.matches(word))
-  chosen = encodings.get(at) else return false
-  for index, other in encodings {
-    if other.matches(word) and index != at {
-      if not chosen.is_within(other) or other.is_within(chosen) { return false }
+  at = answer else return not word_set.any_has(set.words, hulls, word)
+  chosen = set.words.get(at) else return false
+  if not chosen.has(word) { return false }
+  for index, hull in hulls {
+    if hull.matches(word) and index != at and set.words[index].has(word) {
+      proof ranks_follow_nesting(set, at, index, word)
+      if set.words[index].rank >= chosen.rank { return false }
     }
   }
 
-  chosen.matches(word)
+  true
 }
 
 fn check_fields(fields: [Field], word: u16, extractors: [Extractor]) -> Bool {

@@ -5,11 +5,14 @@ const special = "dec 0001 rd:4 1111 1111"
 
 // Checks a decoder that was made from other patterns, and returns the first word that it gets
 // wrong.
-fn first_wrong_word(made_from: [Str]) -> u16? {
+fn first_wrong_word(made_from: [Str], meant: [Str] = [general, special]) -> u16? {
   other = set_of(made_from)
   extractors = other.patterns.map(each => each.fields.map(field => Extractor(field)))
-  patterns = set_of([general, special]).patterns
-  _ = check_every_word(patterns, switch_tree.build(other), extractors) catch FailedCheck(failed) {
+  _ = check_every_word(
+    set_of(meant),
+    switch_tree.build(other),
+    extractors,
+  ) catch FailedCheck(failed) {
     return failed.word
   }
 
@@ -38,9 +41,14 @@ test "the check finds a lost sign, swapped bits, a wrong name and a missing fiel
   expect first_wrong_word([general, "dec 0001 ---- 1111 1111"]) == 0x10FF
 }
 
+test "the check finds a word that a condition should have ruled out" {
+  expect first_wrong_word([general, special], [general, "{special} if rd != 3"]) == 0x13FF
+  expect first_wrong_word([general], ["{general} if imm != -2"]) == 0x10FE
+}
+
 test "the check reaches the last word" {
-  patterns = set_of(["last 1111 1111 1111 1111"]).patterns
-  expect check_every_word(patterns, :answer(none), [[]]) fails FailedCheck { word: 0xFFFF }
+  set = set_of(["last 1111 1111 1111 1111"])
+  expect check_every_word(set, :answer(none), [[]]) fails FailedCheck { word: 0xFFFF }
 }
 
 test "the decoder for any accepted set passes the check" (sprouts: List<Sprout>) {

@@ -1,47 +1,76 @@
 // The rule for overlaps: two patterns may share a word only if one lies strictly inside the other.
-import ./encoding { Encoding, lies_within, show_word }
+import ./encoding { show_word }
 import ./pattern { Mistake, Pattern, Rejected }
+import ./word_set { WordSet, inner_ranks_higher }
 
-spec fn are_disjoint(a: Encoding, b: Encoding) -> Bool {
+spec fn are_disjoint(a: Pattern, b: Pattern) -> Bool {
   every word: u16 { not (a.matches(word) and b.matches(word)) }
 }
 
-pub spec fn lies_strictly_inside(inner: Encoding, outer: Encoding) -> Bool {
+spec fn lies_within(inner: Pattern, outer: Pattern) -> Bool {
+  every word: u16 {
+    if inner.matches(word) { outer.matches(word) }
+  }
+}
+
+pub spec fn lies_strictly_inside(inner: Pattern, outer: Pattern) -> Bool {
   lies_within(inner, outer) and not lies_within(outer, inner)
 }
 
-pub spec fn can_coexist(a: Encoding, b: Encoding) -> Bool {
+pub spec fn can_coexist(a: Pattern, b: Pattern) -> Bool {
   are_disjoint(a, b) or lies_strictly_inside(a, b) or lies_strictly_inside(b, a)
 }
 
 pub spec fn all_coexist(patterns: [Pattern]) -> Bool {
   every later in 0..patterns.size {
-    every earlier in 0..later {
-      can_coexist(patterns[earlier].encoding, patterns[later].encoding)
-    }
+    every earlier in 0..later { can_coexist(patterns[earlier], patterns[later]) }
   }
 }
 
 // The word is illegal if no pattern matches it. Otherwise the answer is a pattern that matches it,
 // and that lies strictly inside every other one that does.
-pub spec fn is_right_answer(encodings: [Encoding], word: u16, answer: Size?) -> Bool {
-  at = answer else return every each in encodings { not each.matches(word) }
-  at < encodings.size and encodings[at].matches(word) and every other in 0..encodings.size {
-    if other != at and encodings[other].matches(word) {
-      lies_strictly_inside(encodings[at], encodings[other])
+pub spec fn is_right_answer(patterns: [Pattern], word: u16, answer: Size?) -> Bool {
+  at = answer else return every each in patterns { not each.matches(word) }
+  at < patterns.size and patterns[at].matches(word) and every other in 0..patterns.size {
+    if other != at and patterns[other].matches(word) {
+      lies_strictly_inside(patterns[at], patterns[other])
     }
   }
 }
 
+pub spec fn are_words_of(words: [WordSet], patterns: [Pattern]) -> Bool {
+  words.size == patterns.size and every at, pattern in patterns { words[at].is_of(pattern) }
+}
+
 // Patterns that follow the rule, so that no word is ambiguous.
-pub type InstructionSet { pub readonly patterns: List<Pattern> }
+pub type InstructionSet { pub readonly patterns: List<Pattern>, pub readonly words: List<WordSet> }
   claim all_coexist(@patterns)
+  claim are_words_of(@words, @patterns)
+
+// Of two patterns that share a word, the one with the higher rank is the special case.
+pub proof fn ranks_follow_nesting(set: InstructionSet, a: Int, b: Int, word: u16) {
+  require 0 <= a < set.patterns.size, 0 <= b < set.patterns.size, a != b
+  require set.patterns[a].matches(word), set.patterns[b].matches(word)
+  claim lies_strictly_inside(set.patterns[a], set.patterns[b])
+    == (set.words[a].rank > set.words[b].rank)
+  claim set.words[a].rank != set.words[b].rank
+  claim if set.words[a].rank > set.words[b].rank {
+    set.words[b].hull.mask & ~set.words[a].hull.mask == 0
+  }
+
+  if lies_strictly_inside(set.patterns[a], set.patterns[b]) {
+    inner_ranks_higher(set.words[a], set.words[b])
+  } else {
+    inner_ranks_higher(set.words[b], set.words[a])
+  }
+}
 
 pub fn InstructionSet.new(patterns: [Pattern]) -> InstructionSet {
+  proved require every each in patterns { each.has_a_word() }
   claim succeeds == all_coexist(patterns)
   claim if succeeds { result.patterns == patterns }
   claim if fails Rejected { mistakes } {
-    overlaps = find_overlaps(patterns)
+    overlaps = find_overlaps(patterns, words_of(patterns))
     are_all_the_overlaps(overlaps, patterns)
       and mistakes.size == overlaps.size
       and every at, overlap in overlaps { mistakes[at] == overlap.as_mistake(patterns) }
@@ -50,22 +79,30 @@ pub fn InstructionSet.new(patterns: [Pattern]) -> InstructionSet {
   claim never panics
   claim terminates
 
-  overlaps = find_overlaps(patterns)
+  words = words_of(patterns)
+  overlaps = find_overlaps(patterns, words)
   if not overlaps.is_empty() {
     fail Rejected { mistakes: overlaps.map(overlap => overlap.as_mistake(patterns)) }
   }
 
-  InstructionSet { patterns }
+  InstructionSet { patterns, words }
+}
+
+fn words_of(patterns: [Pattern]) -> List<WordSet> {
+  proved require every each in patterns { each.has_a_word() }
+  claim are_words_of(result, patterns)
+
+  patterns.map(each => WordSet(each))
 }
 
 // Two patterns that break the rule, by their indexes, and a word that both match.
-data Overlap { earlier: Size, later: Size, word: u16 }
+data Overlap { earlier: Size, later: Size, word: u16, is_same_set: Bool }
 
 spec fn clashes_with_any(pattern: Pattern, others: [Pattern]) -> Bool {
-  any other in others { not can_coexist(other.encoding, pattern.encoding) }
+  any other in others { not can_coexist(other, pattern) }
 }
 
-spec fn is_lowest_shared(lowest: u16, a: Encoding, b: Encoding) -> Bool {
+spec fn is_lowest_shared(lowest: u16, a: Pattern, b: Pattern) -> Bool {
   a.matches(lowest) and b.matches(lowest) and every word: u16 {
     if a.matches(word) and b.matches(word) { lowest <= word }
   }
@@ -74,9 +111,10 @@ spec fn is_lowest_shared(lowest: u16, a: Encoding, b: Encoding) -> Bool {
 // It names the first pattern that the later one clashes with, and the lowest word that they share.
 spec fn Overlap.is_first(self, patterns: [Pattern]) -> Bool {
   @earlier < @later < patterns.size
-    and not can_coexist(patterns[@earlier].encoding, patterns[@later].encoding)
+    and not can_coexist(patterns[@earlier], patterns[@later])
     and not clashes_with_any(patterns[@later], patterns[..@earlier])
-    and is_lowest_shared(@word, patterns[@earlier].encoding, patterns[@later].encoding)
+    and is_lowest_shared(@word, patterns[@earlier], patterns[@later])
+    and @is_same_set == lies_within(patterns[@earlier], patterns[@later])
 }
 
 // There's one for each pattern that clashes with any above it, in the order of the patterns.
@@ -88,13 +126,14 @@ spec fn are_all_the_overlaps(overlaps: [Overlap], patterns: [Pattern]) -> Bool {
     }
 }
 
-fn find_overlaps(patterns: [Pattern]) -> List<Overlap> {
+fn find_overlaps(patterns: [Pattern], words: [WordSet]) -> List<Overlap> {
+  proved require are_words_of(words, patterns)
   claim result.is_empty() == all_coexist(patterns)
   claim are_all_the_overlaps(result, patterns)
 
-  encodings = patterns.map(each => each.encoding)  // Packed together, these are quicker to scan.
+  hulls = words.map(each => each.hull)  // Packed together, these are quicker to scan.
   var overlaps = List<Overlap>()
-  for later, encoding in encodings {
+  for later, hull in hulls {
     invariant every overlap in overlaps { overlap.later < later }
     invariant every at in 1..overlaps.size { overlaps[at - 1].later < overlaps[at].later }
     invariant every at in 0..later {
@@ -102,8 +141,10 @@ fn find_overlaps(patterns: [Pattern]) -> List<Overlap> {
     }
 
     for earlier in 0..later {
-      word = ambiguous_word(encodings[earlier], encoding) else continue
-      overlaps.push(Overlap { earlier, later, word })
+      if hulls[earlier].shared_word(hull) is none { continue }
+      word = ambiguous_word(words[earlier], words[later]) else continue
+      is_same_set = words[earlier].is_within(words[later])
+      overlaps.push(Overlap { earlier, later, word, is_same_set })
       break
     }
   }
@@ -111,12 +152,8 @@ fn find_overlaps(patterns: [Pattern]) -> List<Overlap> {
   overlaps
 }
 
-fn ambiguous_word(a: Encoding, b: Encoding) -> u16? {
-  claim (result is none) == can_coexist(a, b)
-  claim if result is some(word) { is_lowest_shared(word, a, b) }
-
-  word = try a.shared_word(b)
-  if a.is_within(b) == b.is_within(a) { word } else { none }
+fn ambiguous_word(a: WordSet, b: WordSet) -> u16? {
+  if a.is_within(b) != b.is_within(a) or not a.meets(b) { none } else { a.lowest_shared(b) }
 }
 
 fn Overlap.as_mistake(self, patterns: [Pattern]) -> Mistake {
@@ -130,10 +167,12 @@ fn Overlap.as_mistake(self, patterns: [Pattern]) -> Mistake {
 
   earlier = patterns[@earlier]
   later = patterns[@later]
-  why = if earlier.encoding == later.encoding {
+  why = if not @is_same_set {
+    "neither lies inside the other"
+  } else if earlier.conditions.is_empty() and later.conditions.is_empty() {
     "they have the same fixed bits"
   } else {
-    "neither lies inside the other"
+    "they match the very same words"
   }
 
   pair = "'{later.name}' overlaps '{earlier.name}' on line {earlier.line}"

@@ -1,8 +1,10 @@
 // Nested switches that find a word's pattern.
 part proofs/switch_tree
 
-import ./encoding { Encoding, WordBit, busiest_bit, inner_fixes_more, word_size }
-import ./instruction_set { InstructionSet, is_right_answer, lies_strictly_inside }
+import ./encoding { Encoding, WordBit, busiest_bit, word_size }
+import ./instruction_set {
+  InstructionSet, is_right_answer, lies_strictly_inside, ranks_follow_nesting,
+}
 
 // An answer is the index of a pattern, or none for an illegal word.
 pub type Node = answer(Size?) | switch(Switch)
@@ -65,9 +67,7 @@ pub fn Node.depth(self) -> Int {
 data Candidate { index: Size, encoding: Encoding }
 
 pub fn build(set: InstructionSet) -> Node {
-  claim every word: u16 {
-    is_right_answer(set.patterns.map(each => each.encoding), word, result.answer_for(word))
-  }
+  claim every word: u16 { is_right_answer(set.patterns, word, result.answer_for(word)) }
 
   var candidates = List<Candidate>()
   for index, pattern in set.patterns {
@@ -75,9 +75,7 @@ pub fn build(set: InstructionSet) -> Node {
   }
 
   tree = build_node(candidates, 0xFFFF)
-  prove every word: u16 {
-    is_right_answer(set.patterns.map(each => each.encoding), word, tree.answer_for(word))
-  } by {
+  prove every word: u16 { is_right_answer(set.patterns, word, tree.answer_for(word)) } by {
     best_is_right(set, candidates, word, tree.answer_for(word))
   }
 

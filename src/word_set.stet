@@ -68,6 +68,18 @@ pub fn WordSet.has(self, word: u16) -> Bool {
   if @members is some(members) { members.has(word) } else { @hull.matches(word) }
 }
 
+// `hulls` are those of the sets. Packed together, they're quicker to scan.
+pub fn any_has(sets: [WordSet], hulls: [Encoding], word: u16) -> Bool {
+  proved require hulls == sets.map(each => each.hull)
+  claim result == any each in sets { each.has(word) }
+
+  for at, hull in hulls {
+    if hull.matches(word) and sets[at].has(word) { return true }
+  }
+
+  false
+}
+
 // Some words of its hull aren't in it, so it can't be told by its bits alone.
 pub fn WordSet.has_holes(self) -> Bool { @members is not none }
 

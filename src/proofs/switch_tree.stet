@@ -15,31 +15,23 @@ spec fn is_best(candidates: [Candidate], untested: u16, word: u16, answer: Size?
   }
 }
 
-spec fn are_numbered(candidates: [Candidate], encodings: [Encoding]) -> Bool {
-  candidates.size == encodings.size
-    and every at, each in candidates { each.index == at and each.encoding == encodings[at] }
+spec fn are_numbered(candidates: [Candidate], set: InstructionSet) -> Bool {
+  candidates.size == set.patterns.size and every at, each in candidates {
+    each.index == at and each.encoding == set.patterns[at].encoding
+  }
 }
 
 proof fn best_is_right(set: InstructionSet, candidates: [Candidate], word: u16, answer: Size?) {
-  spec encodings = set.patterns.map(each => each.encoding)
-
-  require are_numbered(candidates, encodings), is_best(candidates, 0xFFFF, word, answer)
-
-  claim is_right_answer(encodings, word, answer)
-
-  prove every at, each in encodings {
-    candidates[at].encoding.agrees(word, 0xFFFF) == each.matches(word)
-  }
+  require are_numbered(candidates, set), is_best(candidates, 0xFFFF, word, answer)
+  claim is_right_answer(set.patterns, word, answer)
 
   if answer is some(at) {
-    prove every other in 0..encodings.size {
-      if other != at and encodings[other].matches(word) {
-        lies_strictly_inside(encodings[at], encodings[other])
+    prove every other in 0..set.patterns.size {
+      if other != at and set.patterns[other].matches(word) {
+        lies_strictly_inside(set.patterns[at], set.patterns[other])
       }
     } by {
-      if lies_strictly_inside(encodings[other], encodings[at]) {
-        inner_fixes_more(encodings[other], encodings[at])
-      }
+      ranks_follow_nesting(set, at, other, word)
     }
   }
 }
