@@ -93,7 +93,7 @@ fn run(command: Command) {
     last parser.parse returned all and all == checked.patterns
   }
 
-  claim before unused.find_gaps(patterns) { last parser.parse returned all and all == patterns }
+  claim before unused.find_gaps(given) { last parser.parse returned all and all == given.patterns }
   claim before report.gap_list(gaps) { last unused.find_gaps returned found and found == gaps }
 
   // The warnings come first.
@@ -119,9 +119,9 @@ fn run(command: Command) {
       header = c_header.render(generate_and_warn(set, file), output.prefix)
       io.save_or_print(out, add => add(header))
     }
-    :unused(_) => io.write_stdout(report.gap_list(unused.find_gaps(set.patterns)))
+    :unused(_) => io.write_stdout(report.gap_list(unused.find_gaps(set)))
     :check(_) =>
-      io.write_stdout(report.summary(generate_and_warn(set, file), unused.find_gaps(set.patterns)))
+      io.write_stdout(report.summary(generate_and_warn(set, file), unused.find_gaps(set)))
   }
 }
 

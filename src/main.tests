@@ -112,3 +112,34 @@ test "whatever fails, the decoder is the old one or the new one" with scenarios 
     check_all_or_nothing("generate cpu.isa -o cpu.h")
   })
 }
+
+test "unused lists the words that conditions rule out" with scenarios {
+  (patterns, stdout) = each(
+    (
+      "lwsp 0 rd:5 imm:10 if rd != 0\nother 1 x:15\n",
+      "0000 00-- ---- ----  # 1,024 words\n# unused: 1,024 of 65,536 words\n",
+    ),
+    (
+      "jump offset[16|8:1|15:9] signed offset if offset > -65536 and offset != 0x2\n",
+      "0000 0000 1000 0000  # 1 word\n1000 0000 0000 0000  # 1 word\n# unused: 2 of 65,536 words\n",
+    ),
+  )
+  with_patterns(patterns, () => {
+    expect run_command("unused cpu.isa") == CommandResult { stdout }
+  })
+}
+
+test "a mistake in the conditions, or an overlap that they make, exits with 1" with scenarios {
+  (patterns, part) = each(
+    ("add 0001 rd:4 rs:4 rt:4 if rd != rs\nmove 0001 rd:4 rs:4 0000\n", "both match 0x1010"),
+    ("upper 0001 rd:4 imm:8 if rd >= 8\nwide 0001 1 x:11\n", "both match 0x1800"),
+    ("addi 0011 rd:4 imm:8 signed imm if rd != 0 and imm != 0xFF\n", "imm != 0xFF"),
+    ("beq 1000 offset[8:1] rs:4 if offset > 2 and offset < 4\n", "no word"),
+    ("a x:16\nb x:16\nc x:16 if x < 0\n", "cpu.isa:3: error: the conditions"),
+  )
+  with_patterns(patterns, () => {
+    ended = run_command("{each("check", "generate", "unused")} cpu.isa")
+    expect (ended.exit_code, ended.stdout, ended.stderr.lines().size) == (1, "", 1)
+    expect ended.stderr.contains(part)
+  })
+}

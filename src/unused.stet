@@ -3,50 +3,60 @@ part proofs/unused
 
 import ./decoder { FailedCheck }
 import ./encoding { Encoding, WordBit, busiest_bit, any_word, word_count }
+import ./instruction_set { InstructionSet }
 import ./pattern { Pattern }
+import ./word_set
 
 // A word that no pattern matches is in exactly one gap, and any other word is in none.
-spec fn is_listed_right(used: [Encoding], gaps: [Encoding], word: u16) -> Bool {
-  is_unused = every each in used { not each.matches(word) }
+spec fn is_listed_right(patterns: [Pattern], gaps: [Encoding], word: u16) -> Bool {
+  is_unused = every each in patterns { not each.matches(word) }
   gaps.count(gap => gap.matches(word)) == if is_unused { 1 } else { 0 }
 }
 
 // The gaps are in order of their lowest words.
-pub fn find_gaps(patterns: [Pattern]) -> List<Encoding> {
-  claim succeeds and every word: u16 {
-    is_listed_right(patterns.map(each => each.encoding), result, word)
-  }
+pub fn find_gaps(set: InstructionSet) -> List<Encoding> {
+  claim succeeds and every word: u16 { is_listed_right(set.patterns, result, word) }
 
   claim succeeds and every at in 1..result.size { result[at - 1].bits <= result[at].bits }
   claim if succeeds { check_every_word(_, result) returned _ }
   claim never panics except ["deep recursion"]
   claim terminates
 
-  used = patterns.map(each => each.encoding)
-  gaps = gaps_among(used, 0xFFFF).sorted_by(gap => gap.bits)
-  check_every_word(used, gaps)
+  hulls = set.words.map(each => each.hull)
+  gaps = gaps_among(word_set.as_encodings(set.words), hulls, 0xFFFF).sorted_by(gap => gap.bits)
+  check_every_word(set, gaps)
   gaps
 }
 
-// Splits on the bits that the patterns care about most, so that the gaps follow their opcodes.
+// Splits on the bits that most of the patterns' hulls fix, so that the gaps follow their opcodes.
 // The encodings agree on every bit that isn't `open`, and the gaps fix only open bits.
-fn gaps_among(used: [Encoding], open: u16) -> List<Encoding> {
+fn gaps_among(used: [Encoding], hulls: [Encoding], open: u16) -> List<Encoding> {
   decreases open
   claim every gap in result { gap.mask & ~open == 0 }
   claim every word: u16 { times_listed(result, word) == Int(is_free(used, open, word)) }
 
   if used.any(each => each.mask & open == 0) { return [] }
-  bit = busiest_bit(used, open) else return [any_word]
+  busiest = busiest_bit(used, open) else return [any_word]
+  bit = busiest_bit(hulls, open) else busiest
 
   place = u16(1) << bit
-  clear = gaps_among(used.filter(each => each.bits & place == 0), open & ~place)
-  set = gaps_among(used.filter(each => (each.bits | ~each.mask) & place != 0), open & ~place)
+  undecided = hulls.filter(each => each.mask & open != 0)
+  clear = gaps_among(where_clear(used, place), where_clear(undecided, place), open & ~place)
+  set = gaps_among(where_set(used, place), where_set(undecided, place), open & ~place)
   proof free_on_one_side(used, open, bit)
   prove every gap in clear + set { not gap.fixes(bit) and gap.mask & ~open == 0 }
   gaps = join_sides(clear, set, bit)
   prove every gap in gaps { gap.mask & ~open == 0 } by { prove (gap.mask & ~place) & ~open == 0 }
 
   gaps
+}
+
+fn where_clear(encodings: [Encoding], place: u16) -> List<Encoding> {
+  encodings.filter(each => each.bits & place == 0)
+}
+
+fn where_set(encodings: [Encoding], place: u16) -> List<Encoding> {
+  encodings.filter(each => (each.bits | ~each.mask) & place != 0)
 }
 
 // Joins the gaps where a bit is clear with those where it's set.
@@ -87,12 +97,13 @@ fn join_sides(clear: [Encoding], set: [Encoding], bit: WordBit) -> List<Encoding
   first + second
 }
 
-fn check_every_word(used: [Encoding], gaps: [Encoding]) {
-  claim succeeds == every word: u16 { is_listed_right(used, gaps, word) }
+fn check_every_word(set: InstructionSet, gaps: [Encoding]) {
+  claim succeeds == every word: u16 { is_listed_right(set.patterns, gaps, word) }
 
+  hulls = set.words.map(each => each.hull)
   for number in 0..word_count {
     word = u16(number)
-    expected = if used.any(each => each.matches(word)) { 0 } else { 1 }
+    expected = if word_set.any_has(set.words, hulls, word) { 0 } else { 1 }
     if gaps.count(gap => gap.matches(word)) != expected { fail FailedCheck { word } }
   }
 }

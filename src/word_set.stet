@@ -80,6 +80,21 @@ pub fn any_has(sets: [WordSet], hulls: [Encoding], word: u16) -> Bool {
   false
 }
 
+// Returns encodings, which may overlap, that match just the words of these sets. The words of the
+// sets that have holes get one each.
+pub fn as_encodings(sets: [WordSet]) -> List<Encoding> {
+  claim every word: u16 {
+    (any each in result { each.matches(word) }) == any each in sets { each.has(word) }
+  }
+
+  var encodings = List<Encoding>(), singles = BitSet.new()
+  for each in sets {
+    if each.members is some(members) { singles.add_all(members) } else { encodings.push(each.hull) }
+  }
+
+  encodings + singles.list().map(word => Encoding { mask: 0xFFFF, bits: u16(word) })
+}
+
 // Some words of its hull aren't in it, so it can't be told by its bits alone.
 pub fn WordSet.has_holes(self) -> Bool { @members is not none }
 
