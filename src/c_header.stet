@@ -3,14 +3,20 @@
 import ./decoder { Decoder }
 import ./extractor { Extractor, Shift }
 import ./field { Field, max_value_bit, value_is_in_range }
+import ./field_test { FieldTest }
 import ./pattern { Pattern }
 import ./switch_tree { Node, Switch }
 
-type Writer { decoder: read Decoder, prefix: Str, output: Text = "" }
+type Writer {
+  decoder: read Decoder,
+  prefix: Str,
+  members: Map<Text, MemberType>,
+  output: Text = "",
+}
 
 // `prefix` begins each name that the header declares.
 pub fn render(decoder: Decoder, prefix: Str) -> Text {
-  var writer = Writer { decoder, prefix }
+  var writer = Writer { decoder, prefix, members: members_of(decoder) }
   guard = "{prefix.upper_ascii()}_DECODER_H"
   writer.line(
     0,
@@ -18,13 +24,16 @@ pub fn render(decoder: Decoder, prefix: Str) -> Text {
   )
   writer.line(0, "#ifndef {guard}\n#define {guard}\n\n#include <stdint.h>\n")
 
-  members = members_of(decoder)
   writer.write_enum()
-  writer.write_struct(members)
+  writer.write_struct()
   writer.write_names()
+
+  // A condition may need a field's sign. A header without any has always had the other order.
+  has_conditions = decoder.patterns.any(each => not each.conditions.is_empty())
+  if has_conditions { writer.write_sign_extend() }
   writer.write_identify()
-  writer.write_sign_extend()
-  writer.write_decode(members)
+  if not has_conditions { writer.write_sign_extend() }
+  writer.write_decode()
   writer.line(0, "#endif")
   writer.output
 }
@@ -102,17 +111,19 @@ fn Writer.write_enum(edit self) {
   constants = @decoder.patterns.map(each => "{@constant(each)},")
   width = constants.map(constant => constant.size).max() else 0
   for at, each in @decoder.patterns {
-    @line(1, "{constants[at].pad_end(width)} /* {each.encoding.diagram()} */")
+    conditions = each.conditions.map(condition => condition.text).join(" and ")
+    clause = if conditions.is_empty() { "" } else { " if {conditions}" }
+    @line(1, "{constants[at].pad_end(width)} /* {each.encoding.diagram()}{clause} */")
   }
 
   @line(0, "};\n")
 }
 
-fn Writer.write_struct(edit self, members: Map<Text, MemberType>) {
+fn Writer.write_struct(edit self) {
   @line(0, "/* A field that the instruction doesn't have is 0. */")
   @line(0, "struct {@prefix}_instruction \{")
   @line(1, "enum {@prefix}_op op;")
-  for name, member in members { @line(1, "{member.c_name} {name};") }
+  for name, member in copy @members { @line(1, "{member.c_name} {name};") }
   @line(0, "};\n")
 }
 
@@ -129,12 +140,24 @@ fn Writer.write_names(edit self) {
 fn Writer.write_identify(edit self) {
   @line(0, "/* Returns the most specific instruction that matches the word. */")
   @line(0, "static inline enum {@prefix}_op {@prefix}_identify(uint16_t word) \{")
-  match @decoder.tree {
-    :answer(answer) => @line(1, "(void)word;\n  {@return_statement(answer)}")
-    :switch(switch) => @write_switch(1, switch)
-  }
-
+  if @decoder.tree is :answer(_) { @line(1, "(void)word;") }
+  @write_node(1, @decoder.tree)
   @line(0, "}\n")
+}
+
+fn Writer.write_node(edit self, depth: Int, node: Node) {
+  match node {
+    :answer(answer) => @line(depth, @return_statement(answer))
+    :switch(switch) => @write_switch(depth, switch)
+    :guarded(guards, otherwise) => {
+      for guard in guards {
+        tests = guard.tests.map(each => @comparison(each)).join(" && ")
+        @line(depth, "if ({tests}) {@return_statement(guard.pattern)}")
+      }
+
+      @line(depth, @return_statement(otherwise))
+    }
+  }
 }
 
 fn Writer.write_switch(edit self, depth: Int, switch: Switch) {
@@ -145,13 +168,28 @@ fn Writer.write_switch(edit self, depth: Int, switch: Switch) {
 }
 
 fn Writer.write_case(edit self, depth: Int, label: Str, body: Node) {
-  match body {
-    :answer(answer) => @line(depth, "{label} {@return_statement(answer)}")
-    :switch(switch) => {
-      @line(depth, label)
-      @write_switch(depth + 1, switch)
-    }
+  if body is :answer(answer) {
+    @line(depth, "{label} {@return_statement(answer)}")
+  } else {
+    @line(depth, label)
+    @write_node(depth + 1, body)
   }
+}
+
+// Both sides have signed types, so C compares them as whole numbers. That's why a number is printed
+// in decimal: one in hex can be unsigned.
+fn Writer.comparison(self, tested: FieldTest) -> Text {
+  right = match tested.right {
+    :number(number) => "{number}"
+    :field(extractor) => @operand(extractor)
+  }
+
+  "{@operand(tested.left)} {tested.comparison.symbol} {right}"
+}
+
+// In C, & and | bind less tightly than a comparison.
+fn Writer.operand(self, extractor: Extractor) -> Text {
+  if extractor.sign_bit is none { "({@value(extractor)})" } else { @value(extractor) }
 }
 
 fn Writer.return_statement(self, answer: Size?) -> Text {
@@ -166,18 +204,16 @@ fn Writer.write_sign_extend(edit self) {
   @line(0, "}\n")
 }
 
-fn Writer.write_decode(edit self, members: Map<Text, MemberType>) {
+fn Writer.write_decode(edit self) {
   instruction = "struct {@prefix}_instruction"
   @line(0, "/* Identifies the word, and extracts its fields. */")
   @line(0, "static inline {instruction} {@prefix}_decode(uint16_t word) \{")
-  @line(1, "{instruction} out = \{{@prefix}_identify(word){", 0".repeat(members.size)}};")
+  @line(1, "{instruction} out = \{{@prefix}_identify(word){", 0".repeat(@members.size)}};")
   @line(1, "switch (out.op) \{")
   for at, extractors in @decoder.extractors {
     if extractors.is_empty() { continue }
     @line(1, "case {@constant(@decoder.patterns[at])}:")
-    for each in extractors {
-      @line(2, "out.{each.name} = {@value(each, members[each.name])};")
-    }
+    for each in extractors { @line(2, "out.{each.name} = {@value(each)};") }
 
     @line(2, "break;")
   }
@@ -189,7 +225,8 @@ fn Writer.write_decode(edit self, members: Map<Text, MemberType>) {
   @line(0, "}\n")
 }
 
-fn Writer.value(self, extractor: Extractor, member: MemberType) -> Text {
+fn Writer.value(self, extractor: Extractor) -> Text {
+  member = @members[extractor.name]
   terms = extractor.moves.map(move => "{shifted_word(move.shift)} & {hex(move.mask)}")
   bits = if terms is [only] { only } else { terms.map(term => "({term})").join(" | ") }
   if extractor.sign_bit is some(sign_bit) { return "{@prefix}_sign_extend({bits}, {sign_bit})" }

@@ -40,9 +40,13 @@ test "a member is widened only for a value that doesn't fit in an int32_t" {
 fn expect_decodes(set: InstructionSet, words: [u16]) {
   header = c_reader.read_header(render(decoder.generate(set), "Cpu_2"), "Cpu_2")
   members = Set.of(set.patterns.flat_map(each => each.fields.map(field => field.name))).keys()
+  sizes = Map.of(
+    set.patterns,
+    each => (each.name, each.encoding.words().count(word => each.matches(word))),
+  )
+  by_size = set.patterns.sorted_by(each => sizes[each.name])
   for word in words {
-    matching = set.patterns.filter(each => each.encoding.matches(word))
-    winner = matching.min_by(each => each.encoding.size())
+    winner = by_size.first_where(each => each.matches(word))
     fields = members.map(name => {
       (name, winner?.fields.first_where(field => field.name == name)?.value(word) else 0)
     })
@@ -90,4 +94,41 @@ test "any header decodes as the patterns say" (sprouts: List<Sprout>, seed: u64,
   set_time_limit(120s)
   set = add_fields(grow_set(sprouts), seed)
   expect_decodes(set, words_near(set, noise))
+}
+
+const with_conditions: List<Str> = [
+  "add 0001 rd:4 rs:4 rt:4",
+  "move 0001 rd:4 rs:4 0000 if rd != 0",
+  "discard 0001 0000 rs:4 rt:4",
+  "c.lui 011 imm[17] rd:5 imm[16:12] 01 signed imm if imm != 0",
+  "c.addi16sp 011 imm[9] 00010 imm[4|6|8:7|5] 01 signed imm if imm != 0",
+]
+
+test "a word that a condition rules out goes to the next pattern, or is illegal" {
+  header = c_reader.read_header(header_for(with_conditions), "cpu")
+  words: List<u16> = [0x1000, 0x1100, 0x6105, 0x6101]
+  expect words.map(word => c_machine.decode(header, "cpu", word).name)
+    == ["discard", "move", "c.addi16sp", "(illegal)"]
+}
+
+test "a condition is one line, and is shown beside its constant as it was written" {
+  header = header_for(["swap a:8 b:8 signed b if a != b and b > -0x10"])
+  expect header.contains("CPU_OP_SWAP, /* ---- ---- ---- ---- if a != b and b > -0x10 */")
+  b = "cpu_sign_extend(word & 0xFF, 7)"
+  expect header.contains("""
+      if (((word >> 8) & 0xFF) != {b} && {b} > -16) return CPU_OP_SWAP;
+      return CPU_ILLEGAL;
+    """)
+}
+
+expect header_for(["swap a:8 b:8 if a != b"]).lines().size < 100
+
+test "a header with conditions decodes every word as the patterns say" {
+  set_time_limit(120s)
+  lines: List<Str> = each(
+    with_conditions,
+    ["add 0001 x:12", "few n:16 if n > 0x1000 and n < 0x1FFF", "most n:16 if n != 7"],
+    ["a 0 x[31:25] y[31:24] signed y if x > y", "b 1 x[31:17] signed x if x > -0x80000000"],
+  )
+  expect_decodes(set_of(lines), List.filled_by(encoding.word_count, word => u16(word)))
 }

@@ -44,6 +44,10 @@ fn run(header: Header, statements: [Statement], edit variables: Variables) -> En
         ending = run(header, body[start..], edit variables)
         if ending is :returned(_) | :returned_out { return ending }
       }
+      :when(condition, body) => if evaluate(header, condition, variables).number != 0 {
+        ending = run(header, body, edit variables)
+        if ending is not :fell_through { return ending }
+      }
       :leave_switch => return :left_switch
       :return_value(value) => return :returned(evaluate(header, value, variables))
       :return_out => return :returned_out
@@ -85,10 +89,19 @@ fn apply(operator: Operator, left: Value, right: Value) -> Value {
     :left => a << b
     :right => a >> b
     :minus => a - b
+    :both => return truth(a != 0 and b != 0)
+    :equal => return truth(a == b)
+    :unequal => return truth(a != b)
+    :less => return truth(a < b)
+    :at_most => return truth(a <= b)
+    :greater => return truth(a > b)
+    :at_least => return truth(a >= b)
   }
 
   convert(Value { kind: :int64_t, number }, kind)
 }
+
+fn truth(is_true: Bool) -> Value { Value { kind: :int32_t, number: Int(is_true) } }
 
 // An unsigned type wraps, but a number has to fit a signed one.
 fn convert(value: Value, kind: CType) -> Value {
@@ -124,13 +137,17 @@ fn x_after(statements: Str) -> Int {
 
 // These answers are a C compiler's.
 test x_after {
-  "out.x = word >> 12 & 0xC | 1 ^ 3;" => 10
-  "out.x = 1 << 3 - 1;"               => 4
-  "out.x = 010 - 2 - 1;"              => 5
-  "out.x = 0 - word;"                 => -0x8001
-  "out.x = 0 - (uint32_t)word;"       => 0xFFFF_7FFF
-  "out.x = 0 - 0x80000000;"           => 0x8000_0000
-  "out.x = (uint32_t)word << 31;"     => 0x8000_0000
+  "out.x = word >> 12 & 0xC | 1 ^ 3;"       => 10
+  "out.x = 1 << 3 - 1;"                     => 4
+  "out.x = 010 - 2 - 1;"                    => 5
+  "out.x = 0 - word;"                       => -0x8001
+  "out.x = 0 - (uint32_t)word;"             => 0xFFFF_7FFF
+  "out.x = 0 - 0x80000000;"                 => 0x8000_0000
+  "out.x = (uint32_t)word << 31;"           => 0x8000_0000
+  "out.x = word & 2 == 0;"                  => 0
+  "out.x = (uint32_t)word > -1;"            => 0
+  "if (word > -1 && word != 0) out.x = -2;" => -2
+  "if (word >= 1 && word <= 1) out.x = 1;"  => 0
   "switch (word & 3) \{ case 1: out.x = 1; case 2: out.x = 2; break; default: out.x = 3; }" => 2
   "switch (word) \{ case 1: out.x = 1; break; default: out.x = 3; /* out.x = 4; */ }" => 3
 }

@@ -12,12 +12,19 @@ pub table CType | low: Int               | high: Int {
 pub data Value { kind: CType, number: Int }
 
 pub table Operator | symbol: Str | precedence: Int {
-  bit_or           | "|"         | 1
-  bit_xor          | "^"         | 2
-  bit_and          | "&"         | 3
-  left             | "<<"        | 4
-  right            | ">>"        | 4
-  minus            | "-"         | 5
+  both             | "&&"        | 1
+  bit_or           | "|"         | 2
+  bit_xor          | "^"         | 3
+  bit_and          | "&"         | 4
+  equal            | "=="        | 5
+  unequal          | "!="        | 5
+  less             | "<"         | 6
+  at_most          | "<="        | 6
+  greater          | ">"         | 6
+  at_least         | ">="        | 6
+  left             | "<<"        | 7
+  right            | ">>"        | 7
+  minus            | "-"         | 8
 }
 
 pub type Expression =
@@ -31,6 +38,7 @@ pub type Statement =
   | declare(Variable, Expression)
   | assign(Text, Expression)
   | switch(Expression, Labels, List<Statement>)
+  | when(Expression, List<Statement>)
   | leave_switch
   | return_value(Expression)
   | return_out
@@ -72,7 +80,7 @@ fn tokens_of(text: Str) -> List<Text> {
       rest.cut_text("*/").0.size + 2
     } else if rest.starts_with("\"") {
       rest[1..].cut('"').0.size + 2
-    } else if rest.starts_with("<<") or rest.starts_with(">>") {
+    } else if Operator.all.any(each => each.symbol.size == 2 and rest.starts_with(each.symbol)) {
       2
     } else {
       max(rest.skip(0, word_bytes), 1)
@@ -170,6 +178,7 @@ fn Reader.read_statement(edit self) -> List<Statement> {
   if @accept("break;") { return [:leave_switch] }
   if @accept("return out;") { return [:return_out] }
   if @accept("return") { return [:return_value(@read_until(";"))] }
+  if @accept("if (") { return [:when(@read_until(")"), @read_statement())] }
   if @accept("switch (") { return [@read_switch()] }
   if @accept("struct {@prefix}_instruction out = \{") { return @read_members() }
 
@@ -241,6 +250,10 @@ fn Reader.read_expression(edit self, precedence: Int) -> Expression {
 }
 
 fn Reader.read_operand(edit self) -> Expression {
+  if @accept("-") {
+    return :binary(:minus, :constant(literal("0")), @read_operand())
+  }
+
   if @accept("(") {
     kind = @accept_type() else return @read_until(")")
     @pass(")")
@@ -253,7 +266,9 @@ fn Reader.read_operand(edit self) -> Expression {
     return :constant(Value { kind: :int32_t, number })
   }
 
-  if @accept("(") { :call(token, @read_list(")")) } else { :variable(token) }
+  if not @accept("(") { return :variable(token) }
+  if not @header.functions.has(token) { panic("{token} is called before it's declared") }
+  :call(token, @read_list(")"))
 }
 
 // A number has the first type that it fits. Only one that's in hex can be unsigned.

@@ -143,3 +143,25 @@ test "a mistake in the conditions, or an overlap that they make, exits with 1" w
     expect ended.stderr.contains(part)
   })
 }
+
+test "generate takes conditions, and check counts the words that they rule out" with scenarios {
+  patterns = """
+    add 0001 rd:4 rs:4 rt:4
+    move 0001 rd:4 rs:4 0000 if rd != 0
+    discard 0001 0000 rs:4 rt:4
+    c.lui 011 imm[17] rd:5 imm[16:12] 01 signed imm if imm != 0
+    c.addi16sp 011 imm[9] 00010 imm[4|6|8:7|5] 01 signed imm if imm != 0
+    """
+  with_patterns(patterns, () => {
+    expect run_command("generate cpu.isa -o cpu.h") == CommandResult {}
+    expect run_command("check cpu.isa").stdout.ends_with("6,112 legal, 59,424 illegal\n")
+  })
+}
+
+test "special cases can cover a pattern by their conditions" with scenarios {
+  patterns = "low n:16 if n <= 2\npair 0000 0000 0000 00 x:2\nthree n:16 if n == 3\n"
+  with_patterns(patterns, () => {
+    stderr = "cpu.isa:2: warning: no word decodes to 'pair', because its special cases cover it\n"
+    expect run_command("generate cpu.isa -o cpu.h") == CommandResult { stderr }
+  })
+}

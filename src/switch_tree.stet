@@ -2,12 +2,20 @@
 part proofs/switch_tree
 
 import ./encoding { Encoding, WordBit, busiest_bit, word_size }
+import ./field_test { FieldTest }
 import ./instruction_set {
   InstructionSet, is_right_answer, lies_strictly_inside, ranks_follow_nesting,
 }
 
 // An answer is the index of a pattern, or none for an illegal word.
-pub type Node = answer(Size?) | switch(Switch)
+pub type Node =
+  | answer(Size?)
+  | switch(Switch)
+  | guarded(List<Guard>, otherwise: Size?)  // The first guard that passes gives the answer.
+
+pub data Guard { pattern: Size, tests: List<FieldTest> }
+
+fn Guard.passes(self, word: u16) -> Bool { @tests.all(each => each.passes(word)) }
 
 // Switches on `(word >> shift) & mask`.
 pub type Switch {
@@ -32,6 +40,10 @@ pub spec fn Node.answer_for(self, word: u16) -> Size? {
         else return switch.otherwise.answer_for(word)
       switch.cases[at].body.answer_for(word)
     }
+    :guarded(guards, otherwise) => {
+      at = guards.find_where(guard => guard.passes(word)) else return otherwise
+      guards[at].pattern
+    }
   }
 }
 
@@ -47,6 +59,8 @@ pub fn Node.identify(self, word: u16) -> Size? {
         else return switch.otherwise.identify(word)
       chosen.body.identify(word)
     }
+    :guarded(guards, otherwise) =>
+      guards.first_where(guard => guard.passes(word))?.pattern else otherwise
   }
 }
 
@@ -63,17 +77,30 @@ pub fn Node.depth(self) -> Int {
   1 + deepest
 }
 
-// A pattern that agrees with all the bits that have been tested so far.
-data Candidate { index: Size, encoding: Encoding }
+// A pattern that agrees with all the bits that have been tested so far. Its encoding is the hull of
+// its words, so the switches also test any bits that its conditions fix. If that settles them, it
+// has no tests.
+data Candidate { index: Size, encoding: Encoding, rank: Int, tests: List<FieldTest> }
+
+fn Candidate.new(set: InstructionSet, index: Size) -> Candidate {
+  require index < set.patterns.size and index < set.words.size
+  claim result.stands_for(set, index)
+
+  words = set.words[index]
+  conditions = set.patterns[index].conditions
+  tests: List<FieldTest> = if words.has_holes() {
+    conditions.map(each => FieldTest(each))
+  } else {
+    []
+  }
+
+  Candidate { index, encoding: words.hull, rank: words.rank, tests }
+}
 
 pub fn build(set: InstructionSet) -> Node {
   claim every word: u16 { is_right_answer(set.patterns, word, result.answer_for(word)) }
 
-  var candidates = List<Candidate>()
-  for index, pattern in set.patterns {
-    candidates.push(Candidate { index, encoding: pattern.encoding })
-  }
-
+  candidates = List.filled_by(set.patterns.size, index => Candidate(set, index))
   tree = build_node(candidates, 0xFFFF)
   prove every word: u16 { is_right_answer(set.patterns, word, tree.answer_for(word)) } by {
     best_is_right(set, candidates, word, tree.answer_for(word))
@@ -87,9 +114,9 @@ fn build_node(candidates: [Candidate], untested: u16) -> Node {
   claim every word: u16 { is_best(candidates, untested, word, result.answer_for(word)) }
 
   group = choose_group(candidates, untested) else {
-    answer = most_specific(candidates)
-    proof nothing_left_to_test(candidates, untested, answer)
-    return :answer(answer)
+    leaf = build_leaf(candidates)
+    proof nothing_left_to_test(candidates, untested, leaf)
+    return leaf
   }
 
   remaining = untested & ~group
@@ -244,16 +271,16 @@ fn neighbor_to_add(group: u16, candidates: [Candidate], untested: u16) -> WordBi
   none
 }
 
-// By now every candidate matches the word. They're nested, so the innermost fixes the most bits.
-fn most_specific(candidates: [Candidate]) -> Size? {
-  claim (result is none) == candidates.is_empty()
-  claim if result is some(index) {
-    any chosen in candidates {
-      chosen.index == index and every other in candidates {
-        other.encoding.mask.count_ones() <= chosen.encoding.mask.count_ones()
-      }
-    }
-  }
+// By now the word has the bits of every candidate, so they're tried from the innermost outward.
+fn build_leaf(candidates: [Candidate]) -> Node {
+  claim every word: u16 { is_best(candidates, 0, word, result.answer_for(word)) }
 
-  candidates.max_by(each => each.encoding.mask.count_ones())?.index
+  ranked = candidates.sorted_by(each => -each.rank)
+  tested = ranked.find_where(each => each.tests.is_empty()) else ranked.size
+  otherwise = ranked.get(tested)?.index
+  if tested == 0 { return :answer(otherwise) }
+  :guarded(
+    ranked[..tested].map(each => Guard { pattern: each.index, tests: each.tests }),
+    otherwise,
+  )
 }

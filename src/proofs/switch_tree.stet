@@ -1,24 +1,37 @@
 // Each node answers with the best of its candidates, and at the root that's the right answer.
 part of switch_tree
 
-spec fn Candidate.rank(self) -> Int { @encoding.mask.count_ones() }
+spec fn Candidate.matches(self, word: u16) -> Bool {
+  @encoding.matches(word) and every each in @tests { each.passes(word) }
+}
 
-// Of the candidates that agree with the word's untested bits, the answer is one that fixes the
-// most.
+spec fn Candidate.stands_for(self, set: InstructionSet, index: Int) -> Bool {
+  0 <= index < set.patterns.size
+    and @index == index
+    and @encoding == set.words[index].hull
+    and @rank == set.words[index].rank
+    and every word: u16 { @matches(word) == set.patterns[index].matches(word) }
+}
+
+// The bits that have been tested let this word through to these candidates.
+spec fn reaches(candidates: [Candidate], untested: u16, word: u16) -> Bool {
+  every each in candidates { each.encoding.agrees(word, ~untested) }
+}
+
+// If the word reaches them, the answer is the highest ranked of the candidates that match it.
 spec fn is_best(candidates: [Candidate], untested: u16, word: u16, answer: Size?) -> Bool {
   opaque
-  index = answer else return every each in candidates { not each.encoding.agrees(word, untested) }
+  if not reaches(candidates, untested, word) { return true }
+  index = answer else return every each in candidates { not each.matches(word) }
   any chosen in candidates {
-    chosen.index == index and chosen.encoding.agrees(word, untested) and every other in candidates {
-      if other.encoding.agrees(word, untested) { other.rank() <= chosen.rank() }
+    chosen.index == index and chosen.matches(word) and every other in candidates {
+      if other.matches(word) { other.rank <= chosen.rank }
     }
   }
 }
 
 spec fn are_numbered(candidates: [Candidate], set: InstructionSet) -> Bool {
-  candidates.size == set.patterns.size and every at, each in candidates {
-    each.index == at and each.encoding == set.patterns[at].encoding
-  }
+  candidates.size == set.patterns.size and every at, each in candidates { each.stands_for(set, at) }
 }
 
 proof fn best_is_right(set: InstructionSet, candidates: [Candidate], word: u16, answer: Size?) {
@@ -36,10 +49,10 @@ proof fn best_is_right(set: InstructionSet, candidates: [Candidate], word: u16, 
   }
 }
 
-proof fn nothing_left_to_test(candidates: [Candidate], untested: u16, answer: Size?) {
+proof fn nothing_left_to_test(candidates: [Candidate], untested: u16, leaf: Node) {
   require every each in candidates { each.encoding.mask & untested == 0 }
-  require is_best(candidates, 0, 0, answer)
-  claim every word: u16 { is_best(candidates, untested, word, answer) }
+  require every word: u16 { is_best(candidates, 0, word, leaf.answer_for(word)) }
+  claim every word: u16 { is_best(candidates, untested, word, leaf.answer_for(word)) }
 }
 
 // Once the group has been tested, it's enough to look at the candidates that agree with it.
@@ -61,9 +74,10 @@ proof fn narrowed_is_best(
   claim is_best(candidates, untested, word, answer)
 
   prove every each in candidates {
-    each.encoding.agrees(word, untested)
-      == (narrowed.has(each) and each.encoding.agrees(word, untested & ~group))
+    if each.matches(word) { narrowed.has(each) }
   }
+
+  prove if reaches(candidates, untested, word) { reaches(narrowed, untested & ~group, word) }
 }
 
 // The case's key, moved back to the group's place in the word.
