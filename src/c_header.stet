@@ -141,38 +141,53 @@ fn Writer.write_identify(edit self) {
   @line(0, "/* Returns the most specific instruction that matches the word. */")
   @line(0, "static inline enum {@prefix}_op {@prefix}_identify(uint16_t word) \{")
   if @decoder.tree is :answer(_) { @line(1, "(void)word;") }
-  @write_node(1, @decoder.tree)
+  @write_node(1, @decoder.tree, :illegal)
   @line(0, "}\n")
 }
 
-fn Writer.write_node(edit self, depth: Int, node: Node) {
+// What happens to a word that a node has no pattern for.
+type NoMatch = illegal | goes_on
+
+fn Writer.write_node(edit self, depth: Int, node: Node, no_match: NoMatch) {
   match node {
-    :answer(answer) => @line(depth, @return_statement(answer))
-    :switch(switch) => @write_switch(depth, switch)
+    :answer(answer) => if answer is not none or no_match is :illegal {
+      @line(depth, @return_statement(answer))
+    }
+    :switch(switch) => @write_switch(depth, switch, no_match)
     :guarded(guards, otherwise) => {
       for guard in guards {
         tests = guard.tests.map(each => @comparison(each)).join(" && ")
         @line(depth, "if ({tests}) {@return_statement(guard.pattern)}")
       }
 
-      @line(depth, @return_statement(otherwise))
+      @write_node(depth, :answer(otherwise), no_match)
+    }
+    :in_turn(first, second) => {
+      @write_node(depth, first, :goes_on)
+      @write_node(depth, second, no_match)
     }
   }
 }
 
-fn Writer.write_switch(edit self, depth: Int, switch: Switch) {
+fn Writer.write_switch(edit self, depth: Int, switch: Switch, no_match: NoMatch) {
   @line(depth, "switch ({shifted_word(switch.shift)} & {hex(switch.mask)}) \{")
-  for case in switch.cases { @write_case(depth, "case {hex(case.key)}:", case.body) }
-  @write_case(depth, "default:", switch.otherwise)
+  for case in switch.cases {
+    @write_case(depth, "case {hex(case.key)}:", case.body, no_match)
+  }
+
+  @write_case(depth, "default:", switch.otherwise, no_match)
   @line(depth, "}")
 }
 
-fn Writer.write_case(edit self, depth: Int, label: Str, body: Node) {
-  if body is :answer(answer) {
-    @line(depth, "{label} {@return_statement(answer)}")
-  } else {
-    @line(depth, label)
-    @write_node(depth + 1, body)
+fn Writer.write_case(edit self, depth: Int, label: Str, body: Node, no_match: NoMatch) {
+  match body {
+    :answer(none) if no_match is :goes_on => @line(depth, "{label} break;")
+    :answer(answer) => @line(depth, "{label} {@return_statement(answer)}")
+    else => {
+      @line(depth, label)
+      @write_node(depth + 1, body, no_match)
+      if no_match is :goes_on { @line(depth + 1, "break;") }
+    }
   }
 }
 

@@ -121,6 +121,33 @@ test "a condition is one line, and is shown beside its constant as it was writte
     """)
 }
 
+test "a word that fails a condition leaves the switch, and meets the other patterns after it" {
+  expect header_for(with_conditions[..3]).contains("""
+      case 0x1:
+        switch ((word >> 8) & 0xF) \{
+        case 0x0: return CPU_OP_DISCARD;
+        default: break;
+        }
+        switch (word & 0xF) \{
+        case 0x0:
+          if (((word >> 8) & 0xF) != 0) return CPU_OP_MOVE;
+          break;
+        default: break;
+        }
+        return CPU_OP_ADD;
+      default: return CPU_ILLEGAL;
+    """)
+}
+
+test "a condition isn't repeated for the cases of other patterns" {
+  (special, others) = each(
+    ("swap a:8 b:8 if b > 1", List.filled_by(16, at => "p{at} {at.to_radix(2, 4)} x:4 00000000")),
+    ("swap 00 a:7 b:7 if a != b", List.filled_by(12, at => "p{at} {(at + 4).to_radix(2, 4)} x:12")),
+  )
+  header = header_for(others.map(line => line[..]) + [special])
+  expect header.count("return CPU_OP_SWAP;") == 1
+}
+
 expect header_for(["swap a:8 b:8 if a != b"]).lines().size < 100
 
 test "a header with conditions decodes every word as the patterns say" {

@@ -12,6 +12,7 @@ pub type Node =
   | answer(Size?)
   | switch(Switch)
   | guarded(List<Guard>, otherwise: Size?)  // The first guard that passes gives the answer.
+  | in_turn(Node, Node)  // The second answers for the words that the first has no pattern for.
 
 pub data Guard { pattern: Size, tests: List<FieldTest> }
 
@@ -44,6 +45,7 @@ pub spec fn Node.answer_for(self, word: u16) -> Size? {
       at = guards.find_where(guard => guard.passes(word)) else return otherwise
       guards[at].pattern
     }
+    :in_turn(first, second) => first.answer_for(word) else second.answer_for(word)
   }
 }
 
@@ -61,16 +63,19 @@ pub fn Node.identify(self, word: u16) -> Size? {
     }
     :guarded(guards, otherwise) =>
       guards.first_where(guard => guard.passes(word))?.pattern else otherwise
+    :in_turn(first, second) => first.identify(word) else second.identify(word)
   }
 }
 
 pub fn Node.switch_count(self) -> Int {
+  if self is :in_turn(first, second) { return first.switch_count() + second.switch_count() }
   :switch(switch) = self else return 0
   1 + switch.otherwise.switch_count() + switch.cases.sum(case => case.body.switch_count())
 }
 
-// The most switches that any word goes through.
+// How deeply the switches are nested.
 pub fn Node.depth(self) -> Int {
+  if self is :in_turn(first, second) { return max(first.depth(), second.depth()) }
   :switch(switch) = self else return 0
   var deepest = switch.otherwise.depth()
   for case in switch.cases { deepest = max(deepest, case.body.depth()) }
@@ -110,7 +115,8 @@ pub fn build(set: InstructionSet) -> Node {
 }
 
 fn build_node(candidates: [Candidate], untested: u16) -> Node {
-  decreases untested
+  proved require are_nested(candidates)
+  decreases (untested, candidates.size)
   claim every word: u16 { is_best(candidates, untested, word, result.answer_for(word)) }
 
   group = choose_group(candidates, untested) else {
@@ -123,9 +129,18 @@ fn build_node(candidates: [Candidate], untested: u16) -> Node {
   shift = group.trailing_zeros()
   proof shift_loses_nothing(group)
 
+  indifferent = candidates.filter(each => each.encoding.mask & group == 0)
+
+  // Copying these into every case would repeat conditions, so they come once, after the switch.
+  // That's late enough, since none can lie inside a pattern whose hull fixes more than its own.
+  if not indifferent.is_empty() and candidates.any(each => not each.tests.is_empty()) {
+    others = candidates.filter(each => each.encoding.mask & group != 0)
+    node = Node.in_turn(build_node(others, untested), build_node(indifferent, remaining))
+    return node
+  }
+
   // A candidate that ignores the group goes into every case. That's how a general pattern catches
   // the words that turn out not to be its special cases.
-  indifferent = candidates.filter(each => each.encoding.mask & group == 0)
   by_bits = split_by(group, candidates)
   var cases = List<Case>()
   for bits, keyed in by_bits {
@@ -261,6 +276,15 @@ fn neighbor_to_add(group: u16, candidates: [Candidate], untested: u16) -> WordBi
 
     // Such a candidate would need a case for every setting of the group.
     if candidates.any(each => each.encoding.mask & group == 0 and each.encoding.fixes(bit)) {
+      continue
+    }
+
+    // And such a one would have its conditions repeated.
+    if candidates.any(
+      each => each.encoding.mask & group != 0
+        and not each.encoding.fixes(bit)
+        and not each.tests.is_empty()
+    ) {
       continue
     }
 

@@ -13,6 +13,19 @@ spec fn Candidate.stands_for(self, set: InstructionSet, index: Int) -> Bool {
     and every word: u16 { @matches(word) == set.patterns[index].matches(word) }
 }
 
+// Of two that share a word, the one with the higher rank fixes all the bits that the other does.
+spec fn are_nested(candidates: [Candidate]) -> Bool {
+  every inner in candidates {
+    every outer in candidates {
+      every word: u16 {
+        if inner.matches(word) and outer.matches(word) and inner.rank > outer.rank {
+          outer.encoding.mask & ~inner.encoding.mask == 0
+        }
+      }
+    }
+  }
+}
+
 // The bits that have been tested let this word through to these candidates.
 spec fn reaches(candidates: [Candidate], untested: u16, word: u16) -> Bool {
   every each in candidates { each.encoding.agrees(word, ~untested) }
