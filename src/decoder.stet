@@ -120,14 +120,27 @@ fn check_answer(set: InstructionSet, hulls: [Encoding], word: u16, answer: Size?
   at = answer else return not word_set.any_has(set.words, hulls, word)
   chosen = set.words.get(at) else return false
   if not chosen.has(word) { return false }
-  for index, hull in hulls {
-    if hull.matches(word) and index != at and set.words[index].has(word) {
-      proof ranks_follow_nesting(set, at, index, word)
-      if set.words[index].rank >= chosen.rank { return false }
+
+  var from = 0
+  while first_match(hulls[from..], word) is some(offset) {
+    other = from + offset
+    from = other + 1
+    if other != at and set.words[other].has(word) {
+      proof ranks_follow_nesting(set, at, other, word)
+      if set.words[other].rank >= chosen.rank { return false }
     }
   }
 
   true
+}
+
+// Nearly all the time for a large set is spent here, so it tests many hulls at once.
+simd fn first_match(hulls: [Encoding], word: u16) -> Size? {
+  for at, hull in hulls {
+    if hull.matches(word) { return at }
+  }
+
+  none
 }
 
 fn check_fields(fields: [Field], word: u16, extractors: [Extractor]) -> Bool {
