@@ -1,7 +1,7 @@
 import ./c_machine { Decoded }
 import ./c_reader
 import ./instruction_set { InstructionSet }
-import ./samples { Sprout, add_fields, grow_set, set_of }
+import ./samples { Draft, Sprout, add_fields, grow_set, set_of, set_with_conditions }
 import ./encoding
 
 fn header_for(lines: [Str]) -> Text {
@@ -158,4 +158,9 @@ test "a header with conditions decodes every word as the patterns say" {
     ["a 0 x[31:25] y[31:24] signed y if x > y", "b 1 x[31:17] signed x if x > -0x80000000"],
   )
   expect_decodes(set_of(lines), List.filled_by(encoding.word_count, word => u16(word)))
+}
+
+test "any header with conditions decodes as the patterns say" (drafts: List<Draft>) {
+  set_time_limit(120s)
+  expect_decodes(set_with_conditions(drafts), List.filled_by(128, word => u16(word)))
 }

@@ -1,5 +1,6 @@
 // Instruction sets for the other modules' tests.
 import random
+import ./condition { Comparison }
 import ./encoding { Encoding }
 import ./instruction_set { InstructionSet }
 import ./parser
@@ -47,6 +48,26 @@ pub fn add_fields(set: InstructionSet, seed: u64) -> InstructionSet {
     }
 
     lines.push(if signed.is_empty() { line } else { "{line} signed {signed.keys().join(" ")}" })
+  }
+
+  set_of(lines.map(line => line[..]))
+}
+
+// A line with one of a few layouts of the low six bits, and a condition on its field x.
+pub data Draft { layout: u8, is_signed: Bool, comparison: Comparison, number: u8? }
+
+const layouts: List<Str> = ["x:3 y:3", "y:2 x:4", "x[1|3] 1 y:2 x[2]", "0 x:2 y:2 0", "x:5 y:1"]
+
+// Keeps each line that can be read, and that doesn't clash with those before it.
+pub fn set_with_conditions(drafts: [Draft]) -> InstructionSet {
+  var lines = List<Text>()
+  for at, draft in drafts {
+    layout = layouts[Int(draft.layout) % layouts.size]
+    signed = if draft.is_signed { "signed x" } else { "" }
+    right = if draft.number is some(number) { "{Int(number) % 12 - 4}" } else { "y" }
+    line = "p{at} 0000000000 {layout} {signed} if x {draft.comparison.symbol} {right}"
+    _ = InstructionSet(parser.parse((lines + [line]).join("\n"))) catch _ { continue }
+    lines.push(line)
   }
 
   set_of(lines.map(line => line[..]))

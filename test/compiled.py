@@ -3,6 +3,7 @@
 
 The model works on strings of bits, and shares nothing with the generator.
 """
+import operator
 import os
 import random
 import re
@@ -14,10 +15,16 @@ PROGRAM = os.environ["PROGRAM"]
 EXAMPLES = Path(__file__).resolve().parent.parent / "examples"
 HAS_COMPILER = shutil.which("cc") is not None
 WARNINGS = ["-Wall", "-Wextra", "-Wconversion", "-Wshadow", "-pedantic", "-Werror"]
+COMPARISONS = {
+    "==": operator.eq, "!=": operator.ne, "<": operator.lt,
+    "<=": operator.le, ">": operator.gt, ">=": operator.ge,
+}
 
 
 class Pattern:
     def __init__(self, line):
+        line, _, conditions = line.strip().partition(" if ")
+        self.conditions = conditions.split(" and ") if conditions else []
         bits, _, signed = line.partition(" signed ")
         self.name, *parts = bits.split()
         self.signed = signed.split()
@@ -32,7 +39,16 @@ class Pattern:
             else:
                 self.slots += part
         self.fields = {slot[0] for slot in self.slots if isinstance(slot, tuple)}
-        self.words = words_of(self.slots)
+        fixed = words_of(self.slots)
+        passing = {text: {w for w in fixed if self.holds(text, w)} for text in self.conditions}
+        self.words = fixed.intersection(*passing.values())
+        idle = [f"'{text}'" for text, words in passing.items() if words == fixed]
+        self.mistake = idle[0] if idle else None if self.words else "no word"
+
+    def holds(self, condition, word):
+        left, symbol, right = condition.split()
+        other = self.value(right, word) if right in self.fields else int(right, 0)
+        return COMPARISONS[symbol](self.value(left, word), other)
 
     def value(self, field, word):
         if field not in self.fields:
@@ -73,6 +89,13 @@ def compare(text):
     chosen = set(winners.values())
     hidden = [pattern.name for pattern in patterns if pattern not in chosen]
     assert [line.split("'")[1] for line in warnings.splitlines()] == hidden, warnings + text
+
+    header = Path("cpu.h").read_text()
+    for pattern in patterns:
+        if pattern.conditions:
+            assert f" if {' and '.join(pattern.conditions)} */" in header, text
+    tested = re.findall(r"if \(.*\) return (\w+);", header)
+    assert len(tested) == len(set(tested)), text
 
     if HAS_COMPILER:
         compare_compiled(text, winners, fields)
@@ -117,8 +140,12 @@ def compare_rejection(text):
     expected = []
     for at, later in enumerate(patterns):
         if earlier := next((other for other in patterns[:at] if clash(other, later)), None):
-            same = earlier.words == later.words
-            why = "they have the same fixed bits" if same else "neither lies inside the other"
+            if earlier.words != later.words:
+                why = "neither lies inside the other"
+            elif earlier.conditions or later.conditions:
+                why = "they match the very same words"
+            else:
+                why = "they have the same fixed bits"
             word = min(earlier.words & later.words)
             binary = f"{word:019_b}".replace("_", " ")
             expected.append(
@@ -167,14 +194,58 @@ def compare_random(seed):
         compare_rejection("".join(rng.sample(lines + clashing, len(lines + clashing))))
 
 
+def random_condition(rng, plain):
+    """Compares a field with another, or with a number that's at or beside one of its values."""
+    left, right = (rng.choice(sorted(plain.fields)) for _ in range(2))
+    if left == right and rng.random() < 0.95:
+        number = plain.value(left, rng.choice([0, 0xFFFF, *rng.sample(range(65536), 4)]))
+        right = rng.choice([str, hex])(number + rng.choice([0, 0, 0, 1, -1]))
+    return f"{left} {rng.choice(list(COMPARISONS))} {right}"
+
+
+def compare_random_conditions(seed):
+    """A few layouts share 1,024 words, so that their patterns often meet, nest or cross."""
+    rng = random.Random(seed)
+    fixed = rng.sample(range(16), 6)
+    root = [rng.choice("01") if at in fixed else "-" for at in range(16)]
+    layouts = [random_line(rng, "", root).strip() for _ in range(6)]
+    lines, patterns, clashing, mistaken = [], [], [], []
+    for number in range(120):
+        line = f"p{number} {rng.choice(layouts)}"
+        if (plain := Pattern(line)).fields and rng.random() < 0.9:
+            conditions = [random_condition(rng, plain) for _ in range(rng.randint(1, 3))]
+            line += " if " + " and ".join(conditions)
+        pattern = Pattern(line)
+        if pattern.mistake:
+            mistaken.append(line + "\n")
+        elif any(clash(pattern, other) for other in patterns):
+            clashing.append(line + "\n")
+        else:
+            lines.append(line + "\n")
+            patterns.append(pattern)
+    rng.shuffle(lines)
+    compare("".join(lines))
+    compare_rejection("".join(rng.sample(lines + clashing, len(lines + clashing))))
+
+    Path("cpu.isa").write_text("".join(mistaken + lines + clashing))
+    errors = subprocess.run([PROGRAM, "check", "cpu.isa"], capture_output=True, text=True).stderr
+    assert len(errors.splitlines()) == len(mistaken), errors
+    for line, error in zip(mistaken, errors.splitlines()):
+        assert Pattern(line).mistake in error, line + error
+
+
 compare((EXAMPLES / "pixie.isa").read_text())
 compare("")
 compare("word 0 word:3 out:3 names:3 sign:3 bits:3\nop 1 isa_op:5 isa_instruction:5 ISA_OP_OP:5\n")
 compare("any x:16\nlow 0 x:15\nhigh 1 x:15\neven 1 x:14 0\nodd 1 x:14 1\n")
 compare("illegal word:16 signed word\n")
 compare("a 00 x[31:18]\nb 01 x[31:18] signed x\nc 10 y[31] y[12:0] signed y\nd 11 z[0] x[13:1]\n")
+compare("a 0 x[31:25] y[31:24] signed y if x > y\nb 1 x[31:17] signed x if x > -0x80000000\n")
+compare("add 0001 x:12\nfew n:16 if n > 0x1000 and n < 0x1FFF\nmost n:16 if n != 7\n")
 for seed in range(12):
     compare_random(seed)
+for seed in range(6):
+    compare_random_conditions(seed)
 
 if not HAS_COMPILER:
     Path(os.environ["SKIP_FILE"]).write_text("there's no C compiler, so only the rest was compared")
