@@ -121,8 +121,18 @@ fn check_answer(set: InstructionSet, hulls: [Encoding], word: u16, answer: Size?
   chosen = set.words.get(at) else return false
   if not chosen.has(word) { return false }
 
+  prove every index, each in set.patterns {
+    each.matches(word) == (hulls[index].matches(word) and set.words[index].has(word))
+  }
+
   var from = 0
   while first_match(hulls[from..], word) is some(offset) {
+    invariant from <= hulls.size and every done in 0..from {
+      if done != at and set.patterns[done].matches(word) {
+        lies_strictly_inside(set.patterns[at], set.patterns[done])
+      }
+    }
+
     other = from + offset
     from = other + 1
     if other != at and set.words[other].has(word) {

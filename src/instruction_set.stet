@@ -8,6 +8,7 @@ spec fn are_disjoint(a: Pattern, b: Pattern) -> Bool {
 }
 
 spec fn lies_within(inner: Pattern, outer: Pattern) -> Bool {
+  opaque
   every word: u16 {
     if inner.matches(word) { outer.matches(word) }
   }
@@ -18,6 +19,7 @@ pub spec fn lies_strictly_inside(inner: Pattern, outer: Pattern) -> Bool {
 }
 
 pub spec fn can_coexist(a: Pattern, b: Pattern) -> Bool {
+  opaque
   are_disjoint(a, b) or lies_strictly_inside(a, b) or lies_strictly_inside(b, a)
 }
 
@@ -57,6 +59,11 @@ pub proof fn ranks_follow_nesting(set: InstructionSet, a: Int, b: Int, word: u16
   claim if set.words[a].rank > set.words[b].rank {
     set.words[b].hull.mask & ~set.words[a].hull.mask == 0
   }
+
+  prove can_coexist(set.patterns[min(a, b)], set.patterns[max(a, b)])
+  prove set.words[a].is_of(set.patterns[a]) and set.words[b].is_of(set.patterns[b])
+  prove set.words[a].lies_within(set.words[b]) == lies_within(set.patterns[a], set.patterns[b])
+  prove set.words[b].lies_within(set.words[a]) == lies_within(set.patterns[b], set.patterns[a])
 
   if lies_strictly_inside(set.patterns[a], set.patterns[b]) {
     inner_ranks_higher(set.words[a], set.words[b])
@@ -103,6 +110,7 @@ spec fn clashes_with_any(pattern: Pattern, others: [Pattern]) -> Bool {
 }
 
 spec fn is_lowest_shared(lowest: u16, a: Pattern, b: Pattern) -> Bool {
+  opaque
   a.matches(lowest) and b.matches(lowest) and every word: u16 {
     if a.matches(word) and b.matches(word) { lowest <= word }
   }
@@ -141,10 +149,14 @@ fn find_overlaps(patterns: [Pattern], words: [WordSet]) -> List<Overlap> {
     }
 
     for earlier in 0..later {
-      if hulls[earlier].shared_word(hull) is none { continue }
-      word = ambiguous_word(words[earlier], words[later]) else continue
-      is_same_set = words[earlier].is_within(words[later])
-      overlaps.push(Overlap { earlier, later, word, is_same_set })
+      invariant not clashes_with_any(patterns[later], patterns[..earlier])
+
+      if hulls[earlier].shared_word(hull) is none {
+        proof hulls_keep_apart(words[earlier], words[later], patterns[earlier], patterns[later])
+        continue
+      }
+
+      overlaps.push(overlap_of(earlier, later, patterns, words) else continue)
       break
     }
   }
@@ -152,8 +164,27 @@ fn find_overlaps(patterns: [Pattern], words: [WordSet]) -> List<Overlap> {
   overlaps
 }
 
-fn ambiguous_word(a: WordSet, b: WordSet) -> u16? {
-  if a.is_within(b) != b.is_within(a) or not a.meets(b) { none } else { a.lowest_shared(b) }
+proof fn hulls_keep_apart(a_words: WordSet, b_words: WordSet, a: Pattern, b: Pattern) {
+  require a_words.is_of(a), b_words.is_of(b), a_words.hull.shared_word(b_words.hull) is none
+  claim can_coexist(a, b)
+}
+
+fn overlap_of(earlier: Size, later: Size, patterns: [Pattern], words: [WordSet]) -> Overlap? {
+  proved require earlier < later < patterns.size and are_words_of(words, patterns)
+  claim (result is none) == can_coexist(patterns[earlier], patterns[later])
+  claim if result is some(found) {
+    found.earlier == earlier
+      and found.later == later
+      and is_lowest_shared(found.word, patterns[earlier], patterns[later])
+      and found.is_same_set == lies_within(patterns[earlier], patterns[later])
+  }
+
+  a = words[earlier]
+  b = words[later]
+  prove a.is_of(patterns[earlier]) and b.is_of(patterns[later])
+  is_within = a.is_within(b)
+  if is_within != b.is_within(a) or not a.meets(b) { return none }
+  Overlap { earlier, later, word: try a.lowest_shared(b), is_same_set: is_within }
 }
 
 fn Overlap.as_mistake(self, patterns: [Pattern]) -> Mistake {

@@ -6,7 +6,7 @@ part condition_parser, proofs/parser
 import ./c_names
 import ./condition { Comparison, Condition, Operand }
 import ./encoding { Encoding, any_word, word_size }
-import ./field { Field, FieldBit, ValueBit, max_value_bit }
+import ./field { Field, FieldBit, ValueBit, max_value_bit, same_bits_same_value }
 import ./pattern { Mistake, Pattern, Rejected }
 import ./syntax { Written }
 
@@ -132,8 +132,19 @@ fn parse_pattern(name: Str, rest: [Str], line: Int) -> Pattern {
   if_at = rest.find("if") else rest.size
   var pattern = parse_layout(name, rest[..if_at], line)
   if if_at < rest.size {
+    proof same_names(pattern, syntax.layout_of(name, rest[..if_at]), rest[if_at + 1..])
     pattern.conditions = parse_conditions(rest[if_at + 1..], pattern.fields)
+    prove syntax.line_of(name, rest).describes(pattern)
     check_conditions(pattern)
+  } else {
+    prove pattern.matches(pattern.encoding.bits)
+  }
+
+  prove syntax.line_of(name, rest).describes(pattern)
+  prove every other: Pattern {
+    if syntax.line_of(name, rest).describes(other) { other.has_useful_conditions() }
+  } by {
+    same_line_same_words(syntax.line_of(name, rest), pattern, other)
   }
 
   pattern

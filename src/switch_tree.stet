@@ -85,7 +85,7 @@ pub fn Node.depth(self) -> Int {
 // A pattern that agrees with all the bits that have been tested so far. Its encoding is the hull of
 // its words, so the switches also test any bits that its conditions fix. If that settles them, it
 // has no tests.
-data Candidate { index: Size, encoding: Encoding, rank: Int, tests: List<FieldTest> }
+data Candidate { index: Size, encoding: Encoding, rank: Size, tests: List<FieldTest> }
 
 fn Candidate.new(set: InstructionSet, index: Size) -> Candidate {
   require index < set.patterns.size and index < set.words.size
@@ -106,6 +106,7 @@ pub fn build(set: InstructionSet) -> Node {
   claim every word: u16 { is_right_answer(set.patterns, word, result.answer_for(word)) }
 
   candidates = List.filled_by(set.patterns.size, index => Candidate(set, index))
+  proof numbered_are_nested(candidates, set)
   tree = build_node(candidates, 0xFFFF)
   prove every word: u16 { is_right_answer(set.patterns, word, tree.answer_for(word)) } by {
     best_is_right(set, candidates, word, tree.answer_for(word))
@@ -135,8 +136,22 @@ fn build_node(candidates: [Candidate], untested: u16) -> Node {
   // That's late enough, since none can lie inside a pattern whose hull fixes more than its own.
   if not indifferent.is_empty() and candidates.any(each => not each.tests.is_empty()) {
     others = candidates.filter(each => each.encoding.mask & group != 0)
-    node = Node.in_turn(build_node(others, untested), build_node(indifferent, remaining))
-    return node
+    first = build_node(others, untested)
+    second = build_node(indifferent, remaining)
+    prove every word: u16 {
+      is_best(candidates, untested, word, Node.in_turn(first, second).answer_for(word))
+    } by {
+      in_turn_is_best(
+        candidates,
+        untested,
+        group,
+        word,
+        first.answer_for(word),
+        second.answer_for(word),
+      )
+    }
+
+    return :in_turn(first, second)
   }
 
   // A candidate that ignores the group goes into every case. That's how a general pattern catches
@@ -301,10 +316,19 @@ fn build_leaf(candidates: [Candidate]) -> Node {
 
   ranked = candidates.sorted_by(each => -each.rank)
   tested = ranked.find_where(each => each.tests.is_empty()) else ranked.size
+  guards = ranked[..tested].map(each => Guard { pattern: each.index, tests: each.tests })
   otherwise = ranked.get(tested)?.index
-  if tested == 0 { return :answer(otherwise) }
-  :guarded(
-    ranked[..tested].map(each => Guard { pattern: each.index, tests: each.tests }),
-    otherwise,
-  )
+  spec tried = guards
+  leaf: Node = if guards.is_empty() { :answer(otherwise) } else { :guarded(guards, otherwise) }
+  prove every word: u16 { is_best(candidates, 0, word, leaf.answer_for(word)) } by {
+    spec first = tried.find_where(guard => guard.passes(word)) else tested
+    prove leaf.answer_for(word) == ranked.get(first)?.index
+    if reaches(candidates, 0, word) {
+      all_bits_match(candidates, ranked, word)
+      prove every at in 0..tested { tried[at].passes(word) == ranked[at].matches(word) }
+      first_is_best(candidates, ranked, first, word)
+    }
+  }
+
+  leaf
 }

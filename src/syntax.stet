@@ -247,7 +247,7 @@ pub spec fn has_conditions(conditions: [Condition], words: [List<u8>], fields: [
   }
 }
 
-spec fn Layout.field_names(self) -> List<List<u8>> {
+pub spec fn Layout.field_names(self) -> List<List<u8>> {
   written_in_all(@parts).flat_map(bit => if bit is :field_bit(name, _) { [name] } else { [] })
 }
 

@@ -44,11 +44,7 @@ fn gaps_among(used: [Encoding], hulls: [Encoding], open: u16) -> List<Encoding> 
   clear = gaps_among(where_clear(used, place), where_clear(undecided, place), open & ~place)
   set = gaps_among(where_set(used, place), where_set(undecided, place), open & ~place)
   proof free_on_one_side(used, open, bit)
-  prove every gap in clear + set { not gap.fixes(bit) and gap.mask & ~open == 0 }
-  gaps = join_sides(clear, set, bit)
-  prove every gap in gaps { gap.mask & ~open == 0 } by { prove (gap.mask & ~place) & ~open == 0 }
-
-  gaps
+  join_sides(clear, set, bit)
 }
 
 fn where_clear(encodings: [Encoding], place: u16) -> List<Encoding> {

@@ -8,7 +8,7 @@ import ./pattern { Pattern }
 pub type WordSet {
   pub readonly hull: Encoding,  // Every bit on which all of the words agree.
   members: BitSet?,             // This is none if the set has every word of its hull.
-  pub readonly rank: Int,       // A set that lies strictly inside another has a higher rank.
+  pub readonly rank: Size,      // A set that lies strictly inside another has a higher rank.
 }
   claim is_hull(@hull, @members)
   claim @rank == rank_of(@hull, @members)
@@ -68,10 +68,18 @@ pub fn WordSet.has(self, word: u16) -> Bool {
   if @members is some(members) { members.has(word) } else { @hull.matches(word) }
 }
 
+pub spec fn is_in_any(sets: [WordSet], word: u16) -> Bool {
+  any each in sets { each.has(word) }
+}
+
+pub spec fn is_matched(encodings: [Encoding], word: u16) -> Bool {
+  any each in encodings { each.matches(word) }
+}
+
 // `hulls` are those of the sets. Packed together, they're quicker to scan.
 pub fn any_has(sets: [WordSet], hulls: [Encoding], word: u16) -> Bool {
   proved require hulls == sets.map(each => each.hull)
-  claim result == any each in sets { each.has(word) }
+  claim result == is_in_any(sets, word)
 
   for at, hull in hulls {
     if hull.matches(word) and sets[at].has(word) { return true }
@@ -83,25 +91,46 @@ pub fn any_has(sets: [WordSet], hulls: [Encoding], word: u16) -> Bool {
 // Returns encodings, which may overlap, that match just the words of these sets. The words of the
 // sets that have holes get one each.
 pub fn as_encodings(sets: [WordSet]) -> List<Encoding> {
-  claim every word: u16 {
-    (any each in result { each.matches(word) }) == any each in sets { each.has(word) }
-  }
+  claim every word: u16 { is_matched(result, word) == is_in_any(sets, word) }
 
   var encodings = List<Encoding>(), singles = BitSet.new()
-  for each in sets {
+  for done, each in sets {
+    invariant every word: u16 {
+      (singles.has(word) or is_matched(encodings, word)) == is_in_any(sets[..done], word)
+    }
+
     if each.members is some(members) { singles.add_all(members) } else { encodings.push(each.hull) }
   }
 
-  encodings + singles.list().map(word => Encoding { mask: 0xFFFF, bits: u16(word) })
+  encodings + one_each(singles)
+}
+
+fn one_each(words: BitSet) -> List<Encoding> {
+  claim every word: u16 { is_matched(result, word) == words.has(word) }
+
+  var encodings = List<Encoding>()
+  for number in 0..word_count {
+    invariant every word: u16 {
+      is_matched(encodings, word) == (word < number and words.has(word))
+    }
+
+    if words.has(number) { encodings.push(Encoding { mask: 0xFFFF, bits: u16(number) }) }
+  }
+
+  encodings
 }
 
 // Some words of its hull aren't in it, so it can't be told by its bits alone.
 pub fn WordSet.has_holes(self) -> Bool { @members is not none }
 
-pub fn WordSet.is_within(self, outer: WordSet) -> Bool {
-  claim result == every word: u16 {
+pub spec fn WordSet.lies_within(self, outer: WordSet) -> Bool {
+  every word: u16 {
     if @has(word) { outer.has(word) }
   }
+}
+
+pub fn WordSet.is_within(self, outer: WordSet) -> Bool {
+  claim result == @lies_within(outer)
 
   if not @hull.is_within(outer.hull) { return false }
   allowed = outer.members else return true
@@ -125,5 +154,11 @@ pub fn WordSet.lowest_shared(self, other: WordSet) -> u16? {
   lowest = try @hull.shared_word(other.hull)
   if @has(lowest) and other.has(lowest) { return lowest }
   in_both_hulls = Encoding { mask: @hull.mask | other.hull.mask, bits: lowest }
-  in_both_hulls.words().filter(word => @has(word) and other.has(word)).min()
+  prove every word: u16 {
+    if @hull.matches(word) and other.hull.matches(word) { in_both_hulls.matches(word) }
+  }
+
+  shared = in_both_hulls.words().filter(word => @has(word) and other.has(word))
+  prove every word: u16 { shared.has(word) == (@has(word) and other.has(word)) }
+  shared.min()
 }

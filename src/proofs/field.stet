@@ -124,3 +124,26 @@ pub proof fn value_is_in_range(field: Field, word: u16) {
   value_extends_gathered(field, word)
   gathered_is_small(field.bits, word, top)
 }
+
+pub proof fn same_bits_same_value(a: Field, b: Field, word: u16) {
+  require a.is_signed == b.is_signed
+  require (every bit in a.bits { b.bits.has(bit) }), every bit in b.bits { a.bits.has(bit) }
+  claim a.value(word) == b.value(word)
+
+  value_extends_gathered(a, word)
+  value_extends_gathered(b, word)
+  prove a.top_bit() == b.top_bit()
+  prove every position in 0..32 {
+    has_bit32(gathered(a.bits, word), position) == has_bit32(gathered(b.bits, word), position)
+  } by {
+    gathered_bit(a.bits, word, position)
+    gathered_bit(b.bits, word, position)
+  }
+
+  same_digits(gathered(a.bits, word), gathered(b.bits, word))
+}
+
+proof fn same_digits(a: u32, b: u32) {
+  require every position in 0..32 { has_bit32(a, position) == has_bit32(b, position) }
+  claim a == b by bits
+}

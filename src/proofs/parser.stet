@@ -91,3 +91,97 @@ proof fn described_bits_have_one_owner(line: syntax.Line, pattern: Pattern) {
 }
 
 spec fn names_of(fields: [Field]) -> List<List<u8>> { fields.map(field => field.name) }
+
+proof fn same_fixed_bits(a: Encoding, b: Encoding, bits: [Written]) {
+  require syntax.has_fixed_bits(a, bits), syntax.has_fixed_bits(b, bits)
+  claim a == b
+
+  same_encoding(a, b)
+}
+
+proof fn same_encoding(a: Encoding, b: Encoding) {
+  require every bit in 0..16 {
+    a.fixes(bit) == b.fixes(bit) and ((a.bits >> bit) & 1 == 1) == ((b.bits >> bit) & 1 == 1)
+  }
+
+  claim a.mask == b.mask and a.bits == b.bits by bits
+}
+
+proof fn has_same_bits(ours: [Field], theirs: [Field], bits: [Written], a: Field, b: Field) {
+  require syntax.has_field_bits(ours, bits), syntax.has_field_bits(theirs, bits)
+  require ours.has(a), theirs.has(b), a.name == b.name
+  claim every bit in a.bits { b.bits.has(bit) } by {
+    prove syntax.is_written(bits, a.name, bit)
+    prove bits[15 - bit.word_bit] is :field_bit(name, _) and name == b.name
+    prove any other in b.bits { other.word_bit == bit.word_bit }
+  }
+}
+
+spec fn have_same_values(ours: [Field], theirs: [Field]) -> Bool {
+  every a in ours {
+    every b in theirs {
+      if a.name == b.name {
+        every word: u16 { a.value(word) == b.value(word) }
+      }
+    }
+  }
+}
+
+proof fn same_layout(layout: syntax.Layout, ours: Pattern, theirs: Pattern) {
+  require layout.describes(ours), layout.describes(theirs)
+  claim ours.encoding == theirs.encoding and have_same_values(ours.fields, theirs.fields)
+  claim every a in ours.fields { has_name(theirs.fields, a.name) }
+
+  spec bits = syntax.written_in_all(layout.parts)
+  same_fixed_bits(ours.encoding, theirs.encoding, bits)
+  fields_have_the_names(ours.fields, bits)
+  fields_have_the_names(theirs.fields, bits)
+  prove every a in ours.fields {
+    every b in theirs.fields {
+      every word: u16 {
+        if a.name == b.name { a.value(word) == b.value(word) }
+      }
+    }
+  } by {
+    has_same_bits(ours.fields, theirs.fields, bits, a, b)
+    has_same_bits(theirs.fields, ours.fields, bits, b, a)
+    same_bits_same_value(a, b, word)
+  }
+}
+
+// A line may describe several patterns, which list the bits of their fields in different orders.
+proof fn same_line_same_words(line: syntax.Line, ours: Pattern, theirs: Pattern) {
+  require line.describes(ours), line.describes(theirs), ours.has_useful_conditions()
+  claim theirs.has_useful_conditions()
+
+  same_layout(line.layout, ours, theirs)
+  same_layout(line.layout, theirs, ours)
+  prove ours.conditions.size == theirs.conditions.size
+  prove every at, each in ours.conditions {
+    every word: u16 { each.holds(word) == theirs.conditions[at].holds(word) }
+  } by {
+    spec other = theirs.conditions[at]
+    prove each.comparison == other.comparison
+    prove each.left.value(word) == other.left.value(word)
+    prove each.right.value(word) == other.right.value(word)
+  }
+
+  prove every word: u16 { ours.matches(word) == theirs.matches(word) }
+}
+
+proof fn same_names(pattern: Pattern, layout: syntax.Layout, words: [List<u8>]) {
+  require layout.describes(pattern)
+  claim syntax.are_conditions(words, names_of(pattern.fields))
+    == syntax.are_conditions(words, layout.field_names())
+
+  spec bits = syntax.written_in_all(layout.parts)
+  prove syntax.has_field_bits(pattern.fields, bits)
+  prove every name in names_of(pattern.fields) { layout.field_names().has(name) } by {
+    prove syntax.has_field(bits, name)
+  }
+
+  prove every name in layout.field_names() { names_of(pattern.fields).has(name) } by {
+    prove syntax.has_field(bits, name)
+    prove has_name(pattern.fields, name)
+  }
+}

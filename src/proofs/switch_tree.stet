@@ -2,6 +2,10 @@
 part of switch_tree
 
 spec fn Candidate.matches(self, word: u16) -> Bool {
+  opaque
+
+  claim if result { @encoding.matches(word) }
+
   @encoding.matches(word) and every each in @tests { each.passes(word) }
 }
 
@@ -58,6 +62,77 @@ proof fn best_is_right(set: InstructionSet, candidates: [Candidate], word: u16, 
       }
     } by {
       ranks_follow_nesting(set, at, other, word)
+    }
+  }
+}
+
+proof fn numbered_are_nested(candidates: [Candidate], set: InstructionSet) {
+  require are_numbered(candidates, set)
+  claim are_nested(candidates)
+
+  prove every a, inner in candidates {
+    every b, outer in candidates {
+      every word: u16 {
+        if inner.matches(word) and outer.matches(word) and inner.rank > outer.rank {
+          outer.encoding.mask & ~inner.encoding.mask == 0
+        }
+      }
+    }
+  } by {
+    ranks_follow_nesting(set, a, b, word)
+  }
+}
+
+proof fn all_bits_match(candidates: [Candidate], ranked: [Candidate], word: u16) {
+  require is_permutation(ranked, candidates), reaches(candidates, 0, word)
+  claim every each in ranked { each.encoding.matches(word) } by {
+    prove candidates.has(each)
+    agrees_everywhere(each.encoding, word)
+  }
+}
+
+proof fn agrees_everywhere(each: Encoding, word: u16) {
+  claim each.agrees(word, 0xFFFF) == each.matches(word) by bits
+}
+
+proof fn first_is_best(candidates: [Candidate], ranked: [Candidate], first: Int, word: u16) {
+  require is_permutation(ranked, candidates), 0 <= first <= ranked.size
+  require every at in 0..ranked.size {
+    every earlier in 0..at { ranked[earlier].rank >= ranked[at].rank }
+  }
+
+  require every at in 0..first { not ranked[at].matches(word) }
+  require first == ranked.size or ranked[first].matches(word)
+  claim is_best(candidates, 0, word, ranked.get(first)?.index)
+
+  prove every each in candidates { ranked.has(each) }
+  prove first == ranked.size or candidates.has(ranked[first])
+}
+
+// A candidate that ignores the group can't outrank one that fixes it, on a word that both match.
+proof fn in_turn_is_best(
+  candidates: [Candidate],
+  untested: u16,
+  group: u16,
+  word: u16,
+  first: Size?,
+  second: Size?,
+) {
+  spec others = candidates.filter(each => each.encoding.mask & group != 0)
+  spec indifferent = candidates.filter(each => each.encoding.mask & group == 0)
+
+  require are_nested(candidates), is_best(others, untested, word, first)
+  require is_best(indifferent, untested & ~group, word, second)
+
+  claim is_best(candidates, untested, word, first else second)
+
+  if reaches(candidates, untested, word) {
+    prove reaches(others, untested, word) and reaches(indifferent, untested & ~group, word)
+    prove every each in candidates { others.has(each) or indifferent.has(each) }
+    prove every one in others {
+      every other in indifferent {
+        if one.matches(word) and other.matches(word) { other.rank <= one.rank }
+      }
     }
   }
 }

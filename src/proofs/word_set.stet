@@ -24,9 +24,53 @@ spec fn rank_of(hull: Encoding, members: BitSet?) -> Int {
   hull.mask.count_ones() * rank_step + if members is some(set) { missing_from(set) } else { 0 }
 }
 
+proof fn inner_misses_more(inner: BitSet, outer: BitSet, extra: Int, limit: Int) {
+  require limit >= 0, extra >= 0, outer.has(extra), not inner.has(extra)
+  require every number in 0..limit {
+    if inner.has(number) { outer.has(number) }
+  }
+
+  claim range_list(0, limit).count(word => not inner.has(word))
+    >= range_list(0, limit).count(word => not outer.has(word)) + Int(extra < limit)
+
+  if limit > 0 { inner_misses_more(inner, outer, extra, limit - 1) }
+}
+
+proof fn holes_rank_higher(inner: WordSet, outer: WordSet, extra: u16) {
+  require inner.hull == outer.hull, inner.lies_within(outer), outer.has(extra), not inner.has(extra)
+  claim inner.rank > outer.rank
+
+  if inner.members is some(members) {
+    count_range(range_list(0, word_count), word => not members.has(word))
+    prove range_list(0, word_count)[extra] == extra
+    if outer.members is some(others) {
+      prove every number in 0..word_count {
+        if inner.has(u16(number)) { outer.has(u16(number)) }
+      }
+
+      inner_misses_more(members, others, extra, word_count)
+    }
+  }
+}
+
+proof fn hulls_nest(inner: WordSet, outer: WordSet) {
+  require inner.lies_within(outer)
+  claim inner.hull.is_within(outer.hull)
+}
+
 pub proof fn inner_ranks_higher(inner: WordSet, outer: WordSet) {
-  require inner.is_within(outer), not outer.is_within(inner)
+  require inner.lies_within(outer), not outer.lies_within(inner)
   claim inner.rank > outer.rank and outer.hull.mask & ~inner.hull.mask == 0
 
-  if not outer.hull.is_within(inner.hull) { inner_fixes_more(inner.hull, outer.hull) }
+  hulls_nest(inner, outer)
+  if outer.hull.is_within(inner.hull) {
+    prove inner.hull == outer.hull
+    prove every word: u16 {
+      if outer.has(word) and not inner.has(word) { inner.rank > outer.rank }
+    } by {
+      holes_rank_higher(inner, outer, word)
+    }
+  } else {
+    inner_fixes_more(inner.hull, outer.hull)
+  }
 }
