@@ -28,7 +28,7 @@ pub fn render(decoder: Decoder, prefix: Str) -> Text {
   writer.write_struct()
   writer.write_names()
 
-  // A condition may need a field's sign. A header without any has always had the other order.
+  // A condition may need a field's sign. A file without conditions keeps its old header exactly.
   has_conditions = decoder.patterns.any(each => not each.conditions.is_empty())
   if has_conditions { writer.write_sign_extend() }
   writer.write_identify()

@@ -35,6 +35,33 @@ pub type Decoder {
 }
   claim every word: u16 { decodes_right(@patterns, @tree, @extractors, word) }
 
+// The value that these extractors give the field with this name.
+spec fn decoded(extractors: [Extractor], name: [u8], word: u16) -> Int? {
+  at = try extractors.find_where(each => each.name == name)
+  extractors[at].apply(word)
+}
+
+// No word decodes to a pattern unless its conditions are true of the values that come with it.
+pub proof fn conditions_hold_as_decoded(decoder: Decoder, word: u16, at: Size) {
+  require at < decoder.patterns.size and decoder.patterns[at].tests_own_fields()
+  require decoder.tree.answer_for(word) == at
+  claim at < decoder.extractors.size and every condition in decoder.patterns[at].conditions {
+    other: Int? = match condition.right {
+      :number(number) => number
+      :field(field) => decoded(decoder.extractors[at], field.name, word)
+    }
+
+    decoded(decoder.extractors[at], condition.left.name, word) is some(left)
+      and other is some(right)
+      and condition.comparison.holds(left, right)
+  }
+
+  prove decodes_right(decoder.patterns, decoder.tree, decoder.extractors, word)
+  prove every field in decoder.patterns[at].fields {
+    decoded(decoder.extractors[at], field.name, word) == field.value(word)
+  }
+}
+
 // The generator made a decoder that gets this word wrong. That's a bug here, and not in the
 // patterns.
 pub data FailedCheck { word: u16 }

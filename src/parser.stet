@@ -40,9 +40,11 @@ pub fn parse(text: Str) -> List<Pattern> {
   }
 
   claim if succeeds {
-    every each in result {
-      each.has_one_owner_per_bit() and each.has_useful_conditions()
-    }
+    every each in result { each.has_one_owner_per_bit() }
+  }
+
+  claim if succeeds {
+    every each in result { each.has_useful_conditions() and each.tests_own_fields() }
   }
 
   // No comment hides a pattern that its author sees on the next line.
@@ -93,7 +95,7 @@ pub fn parse(text: Str) -> List<Pattern> {
 
   if not mistakes.is_empty() { fail Rejected { mistakes } }
   proof every_line_is_used(patterns, lines)
-  prove every each in patterns { each.has_one_owner_per_bit() } by {
+  prove every each in patterns { each.has_one_owner_per_bit() and each.tests_own_fields() } by {
     described_bits_have_one_owner(syntax.line_at(lines, each.line), each)
   }
 

@@ -27,6 +27,13 @@ pub spec fn Pattern.has_useful_conditions(self) -> Bool {
   }
 }
 
+// Its conditions are about its own fields, and no two of those have the same name.
+pub spec fn Pattern.tests_own_fields(self) -> Bool {
+  @fields.all_distinct(field => field.name) and every condition in @conditions {
+    @fields.has(condition.left) and if condition.right is :field(right) { @fields.has(right) }
+  }
+}
+
 // Something that's wrong with a line of the pattern file.
 pub data Mistake { line: Int, message: Text }
 

@@ -88,6 +88,7 @@ proof fn every_line_is_used(patterns: [Pattern], lines: [List<u8>]) {
 proof fn described_bits_have_one_owner(line: syntax.Line, pattern: Pattern) {
   require line.describes(pattern)
   claim pattern.has_one_owner_per_bit()
+  claim pattern.tests_own_fields()
 }
 
 spec fn names_of(fields: [Field]) -> List<List<u8>> { fields.map(field => field.name) }
