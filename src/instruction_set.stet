@@ -142,6 +142,7 @@ fn find_overlaps(patterns: [Pattern], words: [WordSet]) -> List<Overlap> {
   hulls = words.map(each => each.hull)  // Packed together, these are quicker to scan.
   var overlaps = List<Overlap>()
   for later, hull in hulls {
+    // Each pattern so far that clashes has its overlap, and they're in order.
     invariant every overlap in overlaps { overlap.later < later }
     invariant every at in 1..overlaps.size { overlaps[at - 1].later < overlaps[at].later }
     invariant every at in 0..later {

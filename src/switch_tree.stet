@@ -322,10 +322,8 @@ fn build_leaf(candidates: [Candidate]) -> Node {
   leaf: Node = if guards.is_empty() { :answer(otherwise) } else { :guarded(guards, otherwise) }
   prove every word: u16 { is_best(candidates, 0, word, leaf.answer_for(word)) } by {
     spec first = tried.find_where(guard => guard.passes(word)) else tested
-    prove leaf.answer_for(word) == ranked.get(first)?.index
     if reaches(candidates, 0, word) {
       all_bits_match(candidates, ranked, word)
-      prove every at in 0..tested { tried[at].passes(word) == ranked[at].matches(word) }
       first_is_best(candidates, ranked, first, word)
     }
   }

@@ -132,7 +132,6 @@ pub proof fn same_bits_same_value(a: Field, b: Field, word: u16) {
 
   value_extends_gathered(a, word)
   value_extends_gathered(b, word)
-  prove a.top_bit() == b.top_bit()
   prove every position in 0..32 {
     has_bit32(gathered(a.bits, word), position) == has_bit32(gathered(b.bits, word), position)
   } by {

@@ -79,10 +79,6 @@ proof fn every_line_is_used(patterns: [Pattern], lines: [List<u8>]) {
       and each.line >= 1
       and syntax.is_usable(lines, each.line)
   }
-
-  prove every at in 0..patterns.size {
-    every earlier in 0..at { patterns[earlier].line < patterns[at].line }
-  }
 }
 
 proof fn described_bits_have_one_owner(line: syntax.Line, pattern: Pattern) {
@@ -93,29 +89,10 @@ proof fn described_bits_have_one_owner(line: syntax.Line, pattern: Pattern) {
 
 spec fn names_of(fields: [Field]) -> List<List<u8>> { fields.map(field => field.name) }
 
-proof fn same_fixed_bits(a: Encoding, b: Encoding, bits: [Written]) {
-  require syntax.has_fixed_bits(a, bits), syntax.has_fixed_bits(b, bits)
-  claim a == b
-
-  same_encoding(a, b)
-}
-
-proof fn same_encoding(a: Encoding, b: Encoding) {
-  require every bit in 0..16 {
-    a.fixes(bit) == b.fixes(bit) and ((a.bits >> bit) & 1 == 1) == ((b.bits >> bit) & 1 == 1)
-  }
-
-  claim a.mask == b.mask and a.bits == b.bits by bits
-}
-
 proof fn has_same_bits(ours: [Field], theirs: [Field], bits: [Written], a: Field, b: Field) {
   require syntax.has_field_bits(ours, bits), syntax.has_field_bits(theirs, bits)
   require ours.has(a), theirs.has(b), a.name == b.name
-  claim every bit in a.bits { b.bits.has(bit) } by {
-    prove syntax.is_written(bits, a.name, bit)
-    prove bits[15 - bit.word_bit] is :field_bit(name, _) and name == b.name
-    prove any other in b.bits { other.word_bit == bit.word_bit }
-  }
+  claim every bit in a.bits { b.bits.has(bit) }
 }
 
 spec fn have_same_values(ours: [Field], theirs: [Field]) -> Bool {
@@ -134,7 +111,6 @@ proof fn same_layout(layout: syntax.Layout, ours: Pattern, theirs: Pattern) {
   claim every a in ours.fields { has_name(theirs.fields, a.name) }
 
   spec bits = syntax.written_in_all(layout.parts)
-  same_fixed_bits(ours.encoding, theirs.encoding, bits)
   fields_have_the_names(ours.fields, bits)
   fields_have_the_names(theirs.fields, bits)
   prove every a in ours.fields {

@@ -85,14 +85,7 @@ proof fn numbered_are_nested(candidates: [Candidate], set: InstructionSet) {
 
 proof fn all_bits_match(candidates: [Candidate], ranked: [Candidate], word: u16) {
   require is_permutation(ranked, candidates), reaches(candidates, 0, word)
-  claim every each in ranked { each.encoding.matches(word) } by {
-    prove candidates.has(each)
-    agrees_everywhere(each.encoding, word)
-  }
-}
-
-proof fn agrees_everywhere(each: Encoding, word: u16) {
-  claim each.agrees(word, 0xFFFF) == each.matches(word) by bits
+  claim every each in ranked { each.encoding.matches(word) } by { prove candidates.has(each) }
 }
 
 proof fn first_is_best(candidates: [Candidate], ranked: [Candidate], first: Int, word: u16) {
@@ -104,9 +97,6 @@ proof fn first_is_best(candidates: [Candidate], ranked: [Candidate], first: Int,
   require every at in 0..first { not ranked[at].matches(word) }
   require first == ranked.size or ranked[first].matches(word)
   claim is_best(candidates, 0, word, ranked.get(first)?.index)
-
-  prove every each in candidates { ranked.has(each) }
-  prove first == ranked.size or candidates.has(ranked[first])
 }
 
 // A candidate that ignores the group can't outrank one that fixes it, on a word that both match.
@@ -128,7 +118,6 @@ proof fn in_turn_is_best(
 
   if reaches(candidates, untested, word) {
     prove reaches(others, untested, word) and reaches(indifferent, untested & ~group, word)
-    prove every each in candidates { others.has(each) or indifferent.has(each) }
     prove every one in others {
       every other in indifferent {
         if one.matches(word) and other.matches(word) { other.rank <= one.rank }
@@ -345,9 +334,6 @@ proof fn every_key_has_a_case(cases: [Case], group: u16, word: u16) {
   }
 
   pigeonhole_in_range(cases, case => packed(case.bits(group), group, word_size), 0, cases.size)
-  prove any case in cases {
-    packed(case.bits(group), group, word_size) == packed(word, group, word_size)
-  }
 
   prove every case in cases {
     if packed(case.bits(group), group, word_size) == packed(word, group, word_size) {

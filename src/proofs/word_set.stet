@@ -41,15 +41,8 @@ proof fn holes_rank_higher(inner: WordSet, outer: WordSet, extra: u16) {
   claim inner.rank > outer.rank
 
   if inner.members is some(members) {
-    count_range(range_list(0, word_count), word => not members.has(word))
     prove range_list(0, word_count)[extra] == extra
-    if outer.members is some(others) {
-      prove every number in 0..word_count {
-        if inner.has(u16(number)) { outer.has(u16(number)) }
-      }
-
-      inner_misses_more(members, others, extra, word_count)
-    }
+    if outer.members is some(others) { inner_misses_more(members, others, extra, word_count) }
   }
 }
 
