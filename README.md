@@ -26,13 +26,38 @@ Each line has an instruction's name, and then its bits from 15 down to 0. `#` st
 | `0`, `1`, `-` | a fixed bit, or one that's ignored |
 | `rd:4` | a field of four bits, the same as `rd[3:0]` |
 | `offset[8:5]`, `offset[11\|4\|9:8]` | these bits of the field's value, from left to right. A field may have several pieces. Bits go up to 31, and any that you leave out are 0 |
-| `signed offset imm`, at the end | fields in two's complement. The sign is the value's highest bit |
+| `signed offset imm`, after the bits | fields in two's complement. The sign is the value's highest bit |
+| `if rd != 0 and rd < rs`, at the end | conditions on the fields, as below |
 
 A word decodes to the most specific pattern that matches it, whatever the order of the lines. Two
 patterns may share a word only if one lies strictly inside the other. Adding
 `discard 0001 0000 rs:4 rt:4` to the lines above gives:
 
     cpu.isa:5: error: 'discard' overlaps 'move' on line 2, and neither lies inside the other: both match 0x1000 (0001 0000 0000 0000)
+
+### Conditions
+After the bits and any `signed` list, a line may have `if` and conditions joined by `and`:
+
+    move    0001 rd:4 rs:4 0000           if rd != 0
+    discard 0001 0000 rs:4 rt:4
+    swap    0010 ra:6 rb:6                if ra < rb
+    beqz    1000 offset[8:1] rs:4         signed offset if offset >= -128 and offset != 0
+
+A condition is three words: a field of the line; `==`, `!=`, `<`, `<=`, `>` or `>=`; and a number or
+a field of the line. A number is decimal, or hex after `0x`, and may start with `-`. A decimal can't
+have a leading zero, since `0010` looks like bits. Fields are compared as the whole numbers that the
+decoder gives, with their signs and left-out bits, so a signed byte can be `-1` but never `0xFF`.
+
+A pattern matches a word when its fixed bits match and all its conditions hold. Overlaps and special
+cases go by those words, however they're written: `move` no longer crosses `discard`, and a special
+case may have fewer fixed bits than its general one. A word that a condition rules out decodes to
+the most specific pattern that does match it, or is illegal and listed by `unused`.
+
+It's a mistake if a condition by itself rules out none of the words with the line's fixed bits, or
+if a line's conditions leave no word.
+
+In the header, a pattern's conditions are one `if` inside the switches, and are shown beside its
+constant. If they only fix more bits, as `rd == 3` does, the switches test those bits instead.
 
 ## Using the decoder
 The header is C99, and works in C++ too. Without `--prefix`, its names begin with `isa`. If you
@@ -53,20 +78,22 @@ This prints `beqz r3, -4`. `pixie_identify(word)` returns just the `op`.
 
 ## How sure it is
 **Proved,** for every pattern file:
-- **Reading.** A file is read exactly when each line is blank, or follows the syntax and has a name
-  of its own. Otherwise each line that doesn't gets one error, and no other line does. If it's read,
-  each line that isn't blank gives one pattern, with the name, fixed bits, fields and signs that are
-  written there. No bit of a word has two owners, and no bit of a value is given twice. A line that
-  has a stray line break inside it, such as a lone CR, gets an error, so a comment can't hide the
-  next pattern. The syntax is as src/syntax.stet states it. Which field names C reserves is only
-  tested.
+- **Reading.** A file is read exactly when each line is blank, or follows the syntax, has a name of
+  its own, and has conditions (if any) that each rule out a word and together leave one. Otherwise
+  each line that doesn't gets one error, and no other line does. If it's read, each line that isn't
+  blank gives one pattern, with the name, fixed bits, fields, signs and conditions that are written
+  there. No bit of a word has two owners, and no bit of a value is given twice. A line that has a
+  stray line break inside it, such as a lone CR, gets an error, so a comment can't hide the next
+  pattern. The syntax is as src/syntax.stet states it. Which field names C reserves is only tested.
 - **Overlaps.** Once the file is read, its patterns are accepted exactly when every two either share
   no word or lie one strictly inside the other. Otherwise each pattern that clashes with one above
   it gets one error, which names the first of those and the lowest word that they share.
 - **Errors.** Whichever the command, every error of those two kinds is printed, and the exit code
   is 1.
-- **Switches.** They take each word to the most specific pattern that matches it, and call it
-  illegal exactly when none does. No switch has the same case twice.
+- **Switches.** With their `if`s, they take each word to the most specific pattern that matches it,
+  and call it illegal exactly when none does. No switch has the same case twice.
+- **Conditions.** No word decodes to a pattern unless all its conditions are true of the values that
+  the shifts and masks give its fields.
 - **Fields.** The shifts and masks put each bit where the pattern says, and leave 0 in those that it
   skips. Above the highest bit they extend the sign of a signed field, and leave 0 in any other. The
   type that's chosen for a member of the struct holds every value of its fields.
@@ -84,16 +111,18 @@ and the unused encodings before they're listed, for all 65,536 words. It's prove
 miss no word, and that they always pass, so no file makes decodegen exit with 3.
 
 **Only tested:**
-- **The C text.** The proofs stop at the switches, shifts and masks, before they're printed. The
-  tests run the printed header in a small C interpreter (src/c_reader.tests and
-  src/c_machine.tests), which needs no compiler: every word for the sample console, and the words in
-  and around each pattern for generated sets. Where there's a C compiler, test/compiled.py also
-  compiles headers for sample and random patterns, and compares every word with a separate model.
-  Only that shows that a real compiler accepts them.
+- **The C text.** The proofs stop at the switches, comparisons, shifts and masks, before they're
+  printed. The tests run the printed header in a small C interpreter (src/c_reader.tests and
+  src/c_machine.tests), which needs no compiler: every word for the sample console and a few sets
+  with conditions, and the words in and around each pattern for generated sets. Where there's a C
+  compiler, test/compiled.py also compiles headers for sample and random patterns, and compares
+  every word with a separate model. Only that shows that a real compiler accepts them.
+- That no pattern's conditions are printed in more than one `if`.
 - Which error a line gets, the rest of the messages' wording, the example word's hex, and the counts
   that `unused` and `check` print.
 - The command line, that the finished text is what's printed or saved, and that a failed run leaves
   the old header in place.
 
 A few thousand patterns take under a second. The largest possible set has 131,071, and takes about
-12 seconds to generate (slow/largest.sh).
+12 seconds to generate (slow/largest.sh). A pattern with conditions is tried on every word that has
+its fixed bits, so a thousand with no fixed bits at all take about 3 seconds.
