@@ -13,6 +13,9 @@ pub data Pattern {
 }
 
 pub fn Pattern.matches(self, word: u16) -> Bool {
+  // The code and the claims both rest on this, so it has a claim of its own.
+  claim result == (@encoding.matches(word) and every each in @conditions { each.holds(word) })
+
   @encoding.matches(word) and @conditions.all(condition => condition.holds(word))
 }
 
