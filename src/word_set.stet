@@ -23,10 +23,20 @@ pub fn WordSet.new(pattern: Pattern) -> WordSet {
 
   if pattern.conditions.is_empty() { return WordSet.whole(pattern.encoding) }
 
+  // The steps here spare the proof a long search.
   words = pattern.encoding.words().filter(word => pattern.matches(word))
+  prove every word: u16 { words.has(word) == pattern.matches(word) }
   hull = hull_of(words)
   var members = BitSet.new()
-  for word in words { members.add(word) }
+  for done, word in words {
+    invariant every number: Int {
+      members.has(number) == any each in words[..done] { each == number }
+    }
+
+    members.add(word)
+  }
+
+  prove every word: u16 { members.has(word) == pattern.matches(word) }
   if hull.words().all(word => members.has(word)) { return WordSet.whole(hull) }
 
   WordSet { hull, members, rank: hull.mask.count_ones() * rank_step + count_missing(members) }
