@@ -3,6 +3,7 @@
 
 The model works on strings of bits, and shares nothing with the generator.
 """
+import functools
 import operator
 import os
 import random
@@ -21,6 +22,7 @@ COMPARISONS = {
 }
 
 
+@functools.cache  # Trying the conditions is slow, and a line is read several times.
 class Pattern:
     def __init__(self, line):
         line, _, conditions = line.strip().partition(" if ")
