@@ -38,10 +38,10 @@ inside another when the other matches all of its words, and more, however the tw
   itself is the error, and otherwise that they leave no word. Such a line doesn't take its name.
 - A condition's number may be of any size, and its hex digits in either case. `0X1`, `+1` and `00`
   are refused.
-- Two patterns that match the very same words are said to have "the same fixed bits" only if neither
-  has a condition.
-- The header tests a pattern's conditions in one place at most, and not at all if they only fix more
-  bits, as `rd == 3` does. The comment beside its constant has them as they were written.
+- Two patterns that match the very same words are said to have "the same fixed bits" only if
+  neither has a condition.
+- The comment beside a constant has the conditions as they were written, but the `if` that tests
+  them has its numbers in decimal.
 - A pattern that its special cases cover entirely is accepted, with a warning from `generate` and
   `check`.
 - Fields of the same name share one member of the struct. It's an `int32_t`, or an `int64_t` if an
