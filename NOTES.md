@@ -1,7 +1,10 @@
 # Notes
 
 ## Open questions
-None.
+- Should a condition on an adjusted field see the number added? The ticket that brought `return`
+  doesn't mention conditions. It adds the number after the word is identified, which suggests not,
+  but then `return rd+8 if rd != 8` would give back an `rd` of 8, against rule 8. So a condition sees
+  the adjusted value, and after `return rd+8`, `if rd != 0` is refused as always true.
 
 ## Rules that must always hold
 A pattern matches a word when its fixed bits match and all its conditions hold. One lies strictly
@@ -11,7 +14,8 @@ inside another when the other matches all of its words, and more, however the tw
 2. A word is illegal exactly when none of my patterns matches it.
 3. Two patterns that share a word are rejected, with a word that matches both, unless one lies
    strictly inside the other. No other pair is rejected as an overlap.
-4. Each bit of a field lands where I said it would, and a signed field keeps its sign.
+4. Each bit of a field lands where I said it would, and a signed field keeps its sign. An adjusted
+   field comes back as exactly the value of its bits, plus or minus my number.
 5. The list of unused encodings has every illegal word once, and no other word.
 6. No decoder is written until all 65,536 words have been checked against my patterns. A run that
    fails leaves my patterns and my previous decoder as they were.
@@ -19,6 +23,7 @@ inside another when the other matches all of its words, and more, however the tw
    two owners, and no bit of a field's value is given twice.
 8. No word decodes to a pattern unless all of that pattern's conditions are true of the field values
    that the decoder returns.
+9. A file with no adjustments gives the same output as it did before there were any.
 
 ## Other rules
 - The header is the only output.
@@ -38,6 +43,10 @@ inside another when the other matches all of its words, and more, however the tw
   itself is the error, and otherwise that they leave no word. Such a line doesn't take its name.
 - A condition's number may be of any size, and its hex digits in either case. `0X1`, `+1` and `00`
   are refused.
+- `if` ends the adjustments, so `return if rd != 0` has nothing after `return`, and a `return` after
+  `if` is a mistake in the conditions. A line's mistakes are looked for in its bits, its `signed`
+  list, its adjustments and then its conditions.
+- An adjustment's hex digits may be in either case, and may have leading zeros. `rd+0X8` is refused.
 - Two patterns that match the very same words are said to have "the same fixed bits" only if
   neither has a condition.
 - The comment beside a constant has the conditions as they were written, but the `if` that tests
@@ -45,5 +54,6 @@ inside another when the other matches all of its words, and more, however the tw
 - A pattern that its special cases cover entirely is accepted, with a warning from `generate` and
   `check`.
 - Fields of the same name share one member of the struct. It's an `int32_t`, or an `int64_t` if an
-  unsigned one has bit 31. It's 0 for an instruction that doesn't have the field.
+  unsigned one has bit 31, or if an adjustment can take one out of an `int32_t`'s range, whatever
+  the conditions. It's 0 for an instruction that doesn't have the field.
 - `generate` prints the header unless it's given `-o`, which may not name the pattern file.
