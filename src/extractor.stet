@@ -3,7 +3,8 @@ part proofs/extractor
 
 import ./encoding { word_size }
 import ./field {
-  Field, FieldBit, ValueBit, extended, gathered, max_value_bit, placed, value_extends_gathered,
+  Adjustment, Field, FieldBit, ValueBit, extended, gathered, max_value_bit, placed,
+  value_extends_gathered,
 }
 
 // How far bits move to the right. If it's negative, they move to the left.
@@ -12,8 +13,9 @@ pub type Shift = Int where -max_value_bit <= it < word_size
 // Shifts the word, and then keeps the bits in `mask`.
 pub data Move { shift: Shift, mask: u32 }
 
-// A field's value is its moves joined by OR, and then extended from `sign_bit` if it has one.
-pub data Extractor { name: Text, moves: List<Move>, sign_bit: ValueBit? }
+// A field's value is its moves joined by OR, extended from `sign_bit` if it has one, and then added
+// to `adjustment`.
+pub data Extractor { name: Text, moves: List<Move>, sign_bit: ValueBit?, adjustment: Adjustment }
 
 // Bits that travel the same distance share a move, whether or not they're next to each other.
 pub fn Extractor.new(field: Field) -> Extractor {
@@ -47,12 +49,12 @@ pub fn Extractor.new(field: Field) -> Extractor {
 
   sign_bit = if field.is_signed { field.top_bit() } else { none }
   prove every word: u16 {
-    field.value(word) == extended(joined(moves, word), field.is_signed, field.top_bit())
+    field.value_of_bits(word) == extended(joined(moves, word), field.is_signed, field.top_bit())
   } by {
     value_extends_gathered(field, word)
   }
 
-  Extractor { name: field.name, moves, sign_bit }
+  Extractor { name: field.name, moves, sign_bit, adjustment: field.adjustment }
 }
 
 fn Move.apply(self, word: u16) -> u32 {
@@ -62,7 +64,8 @@ fn Move.apply(self, word: u16) -> u32 {
 
 // Works out the value, as the generated code does.
 pub fn Extractor.apply(self, word: u16) -> Int {
-  claim result == extended(joined(@moves, word), @sign_bit is not none, @sign_bit else 0)
+  claim result
+    == extended(joined(@moves, word), @sign_bit is not none, @sign_bit else 0) + @adjustment
   claim never panics
 
   var bits: u32 = 0
@@ -73,6 +76,6 @@ pub fn Extractor.apply(self, word: u16) -> Int {
   }
 
   proof flip_extends(bits, @sign_bit else 0)
-  sign = u32(1) << (@sign_bit else return Int(bits))
-  Int(bits ^ sign) - Int(sign)
+  sign = u32(1) << (@sign_bit else return Int(bits) + @adjustment)
+  Int(bits ^ sign) - Int(sign) + @adjustment
 }

@@ -35,11 +35,12 @@ test "any arrangement of bits is extracted as the field defines it" (
   seed: u64,
   last: WordBit,
   is_signed: Bool,
+  adjustment: Adjustment,
   word: u16,
 ) {
   var rng = random.new(seed), value_bits = List.filled_by(32, bit => bit)
   rng.shuffle(edit value_bits)
   bits = List.filled_by(last + 1, at => FieldBit { word_bit: 15 - at, value_bit: value_bits[at] })
-  shuffled = Field { name: "x", is_signed, bits }
+  shuffled = Field { name: "x", is_signed, bits, adjustment }
   expect Extractor(shuffled).apply(word) == shuffled.value(word)
 }

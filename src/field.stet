@@ -11,8 +11,13 @@ pub type ValueBit = Int where 0 <= it <= max_value_bit
 // Says which bit of the value one bit of the word holds.
 pub data FieldBit { word_bit: WordBit, value_bit: ValueBit }
 
+pub const max_adjustment = 65535
+
+// A number that's added to the value of a field's bits. It's 0 if the field isn't adjusted.
+pub type Adjustment = Int where -max_adjustment <= it <= max_adjustment
+
 // The value's other bits are zero, apart from those above the sign of a signed field.
-pub data Field { name: Text, is_signed: Bool, bits: List<FieldBit> }
+pub data Field { name: Text, is_signed: Bool, bits: List<FieldBit>, adjustment: Adjustment = 0 }
   where bits.size > 0 and has_no_repeat(bits)
 
 // No bit of the value is given twice.
@@ -43,9 +48,17 @@ pub fn Field.top_bit(self) -> ValueBit {
   top
 }
 
-// What the field means: each bit is worth its power of two, and a sign bit counts against the rest.
-// The generated shifts and masks are checked against this, so it must not share their code.
+// What the field means, both to the decoder's caller and to a condition. The generated shifts and
+// masks are checked against this, so it must not share their code.
 pub fn Field.value(self, word: u16) -> Int {
+  claim result == @value_of_bits(word) + @adjustment
+  claim never panics
+
+  @value_of_bits(word) + @adjustment
+}
+
+// Each bit is worth its power of two, and a sign bit counts against the rest.
+pub fn Field.value_of_bits(self, word: u16) -> Int {
   // These say the same of the number's binary digits, in two's complement.
   claim every position in 0..=@top_bit() {
     ((result >> position) & 1 == 1) == sets_bit(@bits, word, position)

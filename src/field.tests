@@ -13,3 +13,13 @@ test "the sign is the value's highest bit, wherever it is in the word" {
   words: List<u16> = [0x0010, 0x0200, 0x0001, 0xFFFF, 0xFDEE]
   expect words.map(word => scattered(true).value(word)) == [2, 4, -8, -2, 0]
 }
+
+test "an adjustment is added after the sign is applied, and never wraps" {
+  words: List<u16> = [0x0000, 0x0010, 0x0001, 0xFFFF]
+  (field, values) = each(
+    (Field { ..scattered(true), adjustment: 4 }, [4, 6, -4, 2]),
+    (Field { ..scattered(false), adjustment: 4 }, [4, 6, 12, 18]),
+    (Field { ..scattered(false), adjustment: -8 }, [-8, -6, 0, 6]),
+  )
+  expect words.map(word => field.value(word)) == values
+}

@@ -111,14 +111,15 @@ proof fn value_is_gathered(field: Field, word: u16) {
 }
 
 pub proof fn value_extends_gathered(field: Field, word: u16) {
-  claim field.value(word) == extended(gathered(field.bits, word), field.is_signed, field.top_bit())
+  claim field.value_of_bits(word)
+    == extended(gathered(field.bits, word), field.is_signed, field.top_bit())
 
   value_is_gathered(field, word)
 }
 
 pub proof fn value_is_in_range(field: Field, word: u16) {
   spec top = field.top_bit()
-  spec value = field.value(word)
+  spec value = field.value_of_bits(word)
   claim if field.is_signed { -(1 << top) <= value < 1 << top } else { 0 <= value < 2 << top }
 
   value_extends_gathered(field, word)
@@ -126,7 +127,7 @@ pub proof fn value_is_in_range(field: Field, word: u16) {
 }
 
 pub proof fn same_bits_same_value(a: Field, b: Field, word: u16) {
-  require a.is_signed == b.is_signed
+  require a.is_signed == b.is_signed, a.adjustment == b.adjustment
   require (every bit in a.bits { b.bits.has(bit) }), every bit in b.bits { a.bits.has(bit) }
   claim a.value(word) == b.value(word)
 
