@@ -2,7 +2,7 @@
 // as it was checked, so don't compute any here.
 import ./decoder { Decoder }
 import ./extractor { Extractor, Shift }
-import ./field { Field, max_value_bit, value_is_in_range }
+import ./field { Adjustment, Field, value_is_in_range }
 import ./field_test { FieldTest }
 import ./pattern { Pattern }
 import ./switch_tree { Node, Switch }
@@ -43,11 +43,13 @@ table MemberType | c_name: Str {
   wide           | "int64_t"
 }
 
-// No word gives the field a value that's outside the type's range.
+// No word gives the field a value that's outside the type's range, before or after it's adjusted.
 spec fn MemberType.holds(self, field: Field) -> Bool {
   opaque
   limit = if self is :narrow { 1 << 31 } else { 1 << 63 }
-  every word: u16 { -limit <= field.value(word) < limit }
+  every word: u16 {
+    -limit <= field.value_of_bits(word) < limit and -limit <= field.value(word) < limit
+  }
 }
 
 spec fn has_room(members: Map<Text, MemberType>, fields: [Field]) -> Bool {
@@ -56,19 +58,13 @@ spec fn has_room(members: Map<Text, MemberType>, fields: [Field]) -> Bool {
   }
 }
 
-proof fn members_hold(field: Field) {
+// The C adds the adjustment in the member's type, so that has to hold the value of the bits too.
+fn needs_wide_member(field: Field) -> Bool {
   claim MemberType.wide.holds(field)
-  claim if field.is_signed or field.top_bit() < max_value_bit { MemberType.narrow.holds(field) }
+  claim result or MemberType.narrow.holds(field)
 
-  prove every word: u16 {
-    if field.is_signed {
-      -(1 << 31) <= field.value(word) < 1 << 31
-    } else {
-      0 <= field.value(word) < 2 << field.top_bit()
-    }
-  } by {
-    value_is_in_range(field, word)
-  }
+  field.lowest_of_bits() + min(field.adjustment, 0) < -(1 << 31)
+    or field.highest_of_bits() + max(field.adjustment, 0) >= 1 << 31
 }
 
 // Fields of the same name share a member of the struct, whose type has to hold them all.
@@ -87,9 +83,8 @@ fn members_of(decoder: Decoder) -> Map<Text, MemberType> {
       invariant every earlier in decoder.patterns[..done] { has_room(members, earlier.fields) }
       invariant has_room(members, each.fields[..at])
 
-      proof members_hold(field)
       edit member = members.get_or_insert(field.name, :narrow)
-      if not field.is_signed and field.top_bit() == max_value_bit { member = :wide }
+      if needs_wide_member(field) { member = :wide }
     }
   }
 
@@ -244,10 +239,22 @@ fn Writer.value(self, extractor: Extractor) -> Text {
   member = @members[extractor.name]
   terms = extractor.moves.map(move => "{shifted_word(move.shift)} & {hex(move.mask)}")
   bits = if terms is [only] { only } else { terms.map(term => "({term})").join(" | ") }
-  if extractor.sign_bit is some(sign_bit) { return "{@prefix}_sign_extend({bits}, {sign_bit})" }
+  added = added_number(extractor.adjustment)
+  if extractor.sign_bit is some(sign_bit) {
+    // The function returns an int32_t, which the sum could overflow.
+    cast = if extractor.adjustment != 0 and member is :wide { "({member.c_name})" } else { "" }
+    return "{cast}{@prefix}_sign_extend({bits}, {sign_bit}){added}"
+  }
 
-  // A left shift makes the expression unsigned, which some compilers warn about without a cast.
-  if extractor.moves.any(move => move.shift < 0) { "({member.c_name})({bits})" } else { bits }
+  // A left shift makes the expression unsigned, which some compilers warn about without a cast. A
+  // sum needs one too, so that it can be negative and can't overflow.
+  needs_cast = extractor.adjustment != 0 or extractor.moves.any(move => move.shift < 0)
+  if needs_cast { "({member.c_name})({bits}){added}" } else { bits }
+}
+
+fn added_number(adjustment: Adjustment) -> Text {
+  if adjustment < 0 { return " - {-adjustment}" }
+  if adjustment == 0 { "" } else { " + {adjustment}" }
 }
 
 // A uint16_t is promoted to an int, which a left shift could overflow.

@@ -1,7 +1,7 @@
 import ./c_machine { Decoded }
 import ./c_reader
 import ./instruction_set { InstructionSet }
-import ./samples { Draft, Sprout, add_fields, grow_set, set_of, set_with_conditions }
+import ./samples { Draft, Sprout, add_fields, adjusted, grow_set, set_of, set_with_conditions }
 import ./encoding
 
 fn header_for(lines: [Str]) -> Text {
@@ -93,6 +93,34 @@ test "a header with no switch, or with fields at the limits, decodes as the patt
 test "any header decodes as the patterns say" (sprouts: List<Sprout>, seed: u64, noise: u16) {
   set_time_limit(120s)
   set = add_fields(grow_set(sprouts), seed)
+  expect_decodes(set, words_near(set, noise))
+}
+
+test "an adjustment is added in the member's type, which is widened only if it has to be" {
+  (parts, adjustment, member, value) = each(
+    ("0000 x:4 0000 0000", 8, "int32_t", "(int32_t)((word >> 8) & 0xF) + 8"),
+    ("x:16", -65535, "int32_t", "(int32_t)(word & 0xFFFF) - 65535"),
+    ("x:16 signed x", 4, "int32_t", "cpu_sign_extend(word & 0xFFFF, 15) + 4"),
+    ("x[30:15]", 32767, "int32_t", "& 0x7FFF8000) + 32767"),
+    ("x[30:15]", 32768, "int64_t", "& 0x7FFF8000) + 32768"),
+    ("x[31:16] signed x", 65535, "int32_t", "& 0xFFFF0000, 31) + 65535"),
+    ("x[31:16] signed x", -1, "int64_t", "& 0xFFFF0000, 31) - 1"),
+    ("x[31] 000 0000 0000 0000", -1, "int64_t", "& 0x80000000) - 1"),
+  )
+  set = adjusted(set_of(["op {parts}"]), [adjustment])
+  header = render(decoder.generate(set), "cpu")
+  expect header.contains("  {member} x;\n") and header.contains("{value};\n")
+  expect_decodes(set, words_near(set, 0x5A96))
+}
+
+test "any header with adjustments decodes as the patterns say" (
+  sprouts: List<Sprout>,
+  seed: u64,
+  adjustments: List<Adjustment>,
+  noise: u16,
+) {
+  set_time_limit(120s)
+  set = adjusted(add_fields(grow_set(sprouts), seed), adjustments)
   expect_decodes(set, words_near(set, noise))
 }
 

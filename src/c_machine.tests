@@ -88,6 +88,7 @@ fn apply(operator: Operator, left: Value, right: Value) -> Value {
     :bit_and => a & b
     :left => a << b
     :right => a >> b
+    :plus => a + b
     :minus => a - b
     :both => return truth(a != 0 and b != 0)
     :equal => return truth(a == b)
@@ -140,6 +141,9 @@ test x_after {
   "out.x = word >> 12 & 0xC | 1 ^ 3;"       => 10
   "out.x = 1 << 3 - 1;"                     => 4
   "out.x = 010 - 2 - 1;"                    => 5
+  "out.x = word & 1 + 2;"                   => 1
+  "out.x = (uint32_t)word - 0x8003 + 1;"    => 0xFFFF_FFFF
+  "out.x = (int64_t)0x7FFFFFFF + 1;"        => 0x8000_0000
   "out.x = 0 - word;"                       => -0x8001
   "out.x = 0 - (uint32_t)word;"             => 0xFFFF_7FFF
   "out.x = 0 - 0x80000000;"                 => 0x8000_0000

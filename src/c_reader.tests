@@ -24,6 +24,7 @@ pub table Operator | symbol: Str | precedence: Int {
   at_least         | ">="        | 6
   left             | "<<"        | 7
   right            | ">>"        | 7
+  plus             | "+"         | 8
   minus            | "-"         | 8
 }
 

@@ -81,3 +81,18 @@ pub fn Field.value_of_bits(self, word: u16) -> Int {
     if @is_signed and bit.value_bit == top { -worth } else { worth }
   })
 }
+
+// The least that the bits can be worth: only the sign is set, if there is one.
+pub fn Field.lowest_of_bits(self) -> Int {
+  claim every word: u16 { result <= @value_of_bits(word) }
+
+  if @is_signed { -(1 << @top_bit()) } else { 0 }
+}
+
+// The most that they can be worth: all are set but the sign.
+pub fn Field.highest_of_bits(self) -> Int {
+  claim every word: u16 { @value_of_bits(word) <= result }
+
+  top = @top_bit()
+  @bits.sum(bit => if @is_signed and bit.value_bit == top { 0 } else { 1 << bit.value_bit })
+}

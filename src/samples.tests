@@ -2,6 +2,7 @@
 import random
 import ./condition { Comparison }
 import ./encoding { Encoding }
+import ./field { Adjustment }
 import ./instruction_set { InstructionSet }
 import ./parser
 import ./pattern { Pattern }
@@ -51,6 +52,20 @@ pub fn add_fields(set: InstructionSet, seed: u64) -> InstructionSet {
   }
 
   set_of(lines.map(line => line[..]))
+}
+
+// Gives the set's fields these adjustments, in order, until either runs out. The set has no
+// conditions.
+pub fn adjusted(set: InstructionSet, adjustments: [Adjustment]) -> InstructionSet {
+  var patterns = copy set.patterns, used = 0
+  for edit each in patterns {
+    for edit field in each.fields {
+      field.adjustment = adjustments.get(used) else 0
+      used += 1
+    }
+  }
+
+  InstructionSet(patterns) catch _ { panic("an adjustment changed a pattern's words") }
 }
 
 // A line with one of a few layouts of the low six bits, and a condition on its field x.
