@@ -48,7 +48,7 @@ fn parse_operand(word: Str, fields: [Field]) -> Operand {
     fail BadLine { message: "'{word}' looks like bits: write a decimal with no leading 0, or hex" }
   }
 
-  // A field has 32 bits at most, so it compares with any larger number as it does with this one.
+  // A field's value is far smaller, so it compares with any larger number as it does with this one.
   size = digits.parse_digits(radix) else Int.max_value()
   :number(if word.starts_with("-") { -size } else { size })
 }

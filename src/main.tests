@@ -1,5 +1,7 @@
 // These tests run the real main on a simulated machine.
 import server/scenarios { CommandResult, check_all_or_nothing, read_file, run_command, write_file }
+import ./c_machine
+import ./c_reader
 
 // Runs a test's commands on a machine whose file cpu.isa has these patterns.
 fn with_patterns(patterns: Str, scene: fn()) {
@@ -163,5 +165,61 @@ test "special cases can cover a pattern by their conditions" with scenarios {
   with_patterns(patterns, () => {
     stderr = "cpu.isa:2: warning: no word decodes to 'pair', because its special cases cover it\n"
     expect run_command("generate cpu.isa -o cpu.h") == CommandResult { stderr }
+  })
+}
+
+const with_adjustments = """
+  c.lw 010 imm[5:3] rs1:3 imm[2|6] rd:3 00 return rs1+8 rd+8
+  bra 1110 offset[12:1] signed offset return offset+4
+  scale 1111 exp:4 rd:8 return exp-8
+  """
+
+// Returns the instruction's name and its fields that aren't 0, as the saved header decodes them.
+fn decoded_by(path: Str, word: u16) -> Text {
+  header = c_reader.read_header(read_file(path) else panic("it wasn't written"), "isa")
+  decoded = c_machine.decode(header, "isa", word)
+  fields = decoded.fields.filter(field => field.1 != 0).map(((name, value)) => " {name}={value}")
+  decoded.name + fields.join("")
+}
+
+test "a field comes back with its own line's number added" with scenarios {
+  with_patterns("{with_adjustments}\nhalve 1111 exp:4 0000 0000\n", () => {
+    expect run_command("generate cpu.isa -o cpu.h") == CommandResult {}
+    words: List<u16> = [0x4188, 0xEFFE, 0xE000, 0xF301, 0xF300, 0x0000]
+    expect words.map(word => decoded_by("cpu.h", word)) == [
+      "c.lw rs1=11 rd=10", "bra", "bra offset=4", "scale rd=1 exp=-5", "halve exp=3", "(illegal)",
+    ]
+  })
+}
+
+test "adjustments leave the unused encodings as they were" with scenarios {
+  (patterns, stdout) = each(
+    (
+      "shl 0 rd:4 count:3 imm:8 return count+1 imm-0xFFFF rd+65535\n",
+      "1--- ---- ---- ----  # 32,768 words\n# unused: 32,768 of 65,536 words\n",
+    ),
+    (
+      "return 1--- ---- ---- ----\n"
+        + "bra 01 offset[14:1] signed offset return offset+2  # from the next word\n",
+      "00-- ---- ---- ----  # 16,384 words\n# unused: 16,384 of 65,536 words\n",
+    ),
+  )
+  with_patterns(patterns, () => {
+    expect run_command("unused cpu.isa") == CommandResult { stdout }
+  })
+}
+
+test "a wrong adjustment, or an overlap in spite of one, exits with 1" with scenarios {
+  (patterns, part) = each(
+    ("low 0001 rd:4 imm:8\nhigh 0001 rd:4 imm:8 return rd+16\n", "both match 0x1000"),
+    ("add 0001 rd:4 rs:4 rt:4\nmove 0001 rd:4 rs:4 0000 return rd+8 rt+8\n", "rt+8"),
+    ("addi 0011 rd:4 imm:8 return rd+8 imm+1 rd-2\n", "rd-2"),
+    ("addi 0011 rd:4 imm:8 return imm+0x10000 rd+0\n", "imm+0x10000"),
+    ("nop 0000 0000 0000 0000\naddi 0011 rd:4 imm:8 signed imm return\n", "cpu.isa:2: error"),
+  )
+  with_patterns(patterns, () => {
+    ended = run_command("{each("check", "generate", "unused")} cpu.isa")
+    expect (ended.exit_code, ended.stdout, ended.stderr.lines().size) == (1, "", 1)
+    expect ended.stderr.contains(part)
   })
 }

@@ -1,12 +1,14 @@
 // Reads a pattern file. Each line has an instruction's name, and then its bits from 15 down to 0:
 //
-//   beq  0011 offset[8:5] cond:3 - offset[1|4:2]  signed offset  if offset != 0
-part condition_parser, proofs/parser
+//   beq  0011 offset[8:5] cond:3 - offset[1|4:2]  signed offset  return offset+4  if offset != 0
+part adjustment_parser, condition_parser, proofs/parser
 
 import ./c_names
 import ./condition { Comparison, Condition, Operand }
 import ./encoding { Encoding, any_word, word_size }
-import ./field { Field, FieldBit, ValueBit, max_value_bit, same_bits_same_value }
+import ./field {
+  Adjustment, Field, FieldBit, ValueBit, max_adjustment, max_value_bit, same_bits_same_value,
+}
 import ./pattern { Mistake, Pattern, Rejected }
 import ./syntax { Written }
 
@@ -164,7 +166,8 @@ fn parse_layout(name: Str, parts: [Str], line: Int) -> Pattern {
     fail BadLine { message: "a line starts with an instruction's name, but this has '{name}'" }
   }
 
-  signed_at = parts.find("signed") else parts.size
+  return_at = parts.find("return") else parts.size
+  signed_at = parts[..return_at].find("signed") else return_at
   slots = parse_parts(parts[..signed_at])
   if slots.size != word_size {
     size = slots.size.with_noun("bit", "bits")
@@ -174,7 +177,8 @@ fn parse_layout(name: Str, parts: [Str], line: Int) -> Pattern {
   var fields = fields_of(slots)
   spec unsigned = fields
   proof fields_have_the_names(unsigned, written(slots))
-  if signed_at < parts.size { mark_signed(edit fields, parts[signed_at + 1..]) }
+  if signed_at < return_at { mark_signed(edit fields, parts[signed_at + 1..return_at]) }
+  if return_at < parts.size { adjust(edit fields, parts[return_at + 1..]) }
   proof signs_change_no_bit(unsigned, fields, written(slots))
   Pattern { name, line, encoding: encoding_of(slots), fields }
 }
@@ -209,7 +213,7 @@ fn fields_of(slots: [Slot]) -> List<Field> {
   claim succeeds == syntax.gives_no_bit_twice(written(slots))
   claim if succeeds { syntax.has_field_bits(result, written(slots)) }
   claim if succeeds {
-    every field in result { not field.is_signed }
+    every field in result { not field.is_signed and field.adjustment == 0 }
   }
 
   var fields = List<Field>()

@@ -267,3 +267,84 @@ test "conditions are all read before any is judged, and a bad one doesn't take t
     "2: the conditions of 'a' leave no word",
   ]
 }
+
+// Returns what's added to each field of the pattern with these words after its bits.
+fn adjustments_in(words: Str) -> List<Int> {
+  [only] = (parse("return x:8 y:8 {words}") catch _ { panic("the test has a typo") })
+    else panic("one line")
+  only.fields.map(field => field.adjustment)
+}
+
+test adjustments_in {
+  ""                                => [0, 0]
+  "return x+8"                      => [8, 0]
+  "return y-1 x+65535"              => [65535, -1]
+  "return x-0xFFFF y+0x00aB"        => [-65535, 171]
+  "signed y return y+10  # x+1"     => [0, 10]
+  "signed x y return x-2 if y != 0" => [-2, 0]
+}
+
+test "the first word after 'return' that's wrong is the line's one error" {
+  shape = "expected an adjustment such as rd+8 or exp-0x10, but found"
+  (words, message) = each(
+    ("", "'return' needs adjustments after it, as in 'return rd+8'"),
+    ("if x != 0", "'return' needs adjustments after it, as in 'return rd+8'"),
+    ("x", "{shape} 'x'"),
+    ("x + 8", "{shape} 'x'"),
+    ("x+8 and y+8", "{shape} 'and'"),
+    ("x+8 signed x", "{shape} 'signed'"),
+    ("x+8 return y+8", "{shape} 'return'"),
+    ("+8", "'+8' adjusts '', which isn't a field here"),
+    ("x+8 X+8 y+0", "'X+8' adjusts 'X', which isn't a field here"),
+    ("x-+8", "'x-+8' adjusts 'x-', which isn't a field here"),
+    ("x+8 y+1 x-2 z+1", "'x-2' adjusts 'x' for the second time"),
+    ("x+8 x+8 if z != 0", "'x+8' adjusts 'x' for the second time"),
+  )
+  expect mistakes_in("a x:8 y:8 return {words}\na x:16") == ["1: {message}"]
+}
+
+test "an adjustment's number is from 1 to 65535" {
+  number = each(
+    "",
+    "0",
+    "0x0",
+    "65536",
+    "0x10000",
+    "18446744073709551617",
+    "08",
+    "00x8",
+    "0x",
+    "0X8",
+    "0xG",
+    "0b1",
+    "1f",
+    "1_0",
+    "1.0",
+    "-8",
+    "0x-8",
+    "8,",
+    "y",
+    "é",
+  )
+  word = "x{each("+", "-")}{number}"
+  rule = "from 1 to 65535, in decimal with no leading 0 or in hex after 0x"
+  expect mistakes_in("a x:8 y:8 return {word} y+0") == ["1: '{word}' needs a number {rule}"]
+}
+
+test "'return' ends the bits and the signed list, and comes before 'if'" {
+  (parts, message) = each(
+    ("x:8 return x+1 y:8", "'a' has 8 bits, but a word has 16"),
+    ("x:16 signed return x+1", "'signed' needs the names of fields after it"),
+    (
+      "x:16 if x != 0 return x+1",
+      "'if' needs conditions of three words, as in 'if rd != 0 and rd < rs'",
+    ),
+  )
+  expect mistakes_in("a {parts}") == ["1: {message}"]
+}
+
+test "a damaged adjustment is read or refused, and never crashes" (position: u8, damage: Text) {
+  words = "x+0x10 y-8"
+  at = Int(position) % words.size
+  _ = mistakes_in("a x:8 y:8 return {words[..at]}{damage}{words[at + 1..]}")
+}

@@ -84,13 +84,58 @@ pub spec fn written_in(part: [u8]) -> List<Written> {
   }
 }
 
-// A line's words are the instruction's name, its parts, and perhaps `signed` and some names.
-pub spec data Layout { name: List<u8>, parts: List<List<u8>>, signed: List<List<u8>>? }
+// An adjustment is written as NAME+NUMBER or NAME-NUMBER.
+spec fn sign_in(adjustment: [u8]) -> u8 {
+  if adjustment.has('+') { '+' } else { '-' }
+}
+
+pub spec fn adjusted_name(adjustment: [u8]) -> [u8] { adjustment.cut(sign_in(adjustment)).0 }
+
+// The number is hex after 0x, or decimal with no leading zero. Anything else counts as -1.
+spec fn amount_in(adjustment: [u8]) -> Int {
+  number = adjustment.cut(sign_in(adjustment)).1 else return -1
+  if number.starts_with("0x") { return number[2..].parse_digits(16) else -1 }
+  if number.first() == '0' { -1 } else { number_of(number) }
+}
+
+pub spec fn is_adjustment(word: [u8]) -> Bool { 1 <= amount_in(word) <= 65535 }
+
+pub spec fn added_by(adjustment: [u8]) -> Int {
+  if sign_in(adjustment) == '+' { amount_in(adjustment) } else { -amount_in(adjustment) }
+}
+
+// There's at least one, and each is for another of the fields with these names.
+pub spec fn are_adjustments(words: [List<u8>], names: [List<u8>]) -> Bool {
+  words.size > 0
+    and (every word in words { is_adjustment(word) and names.has(adjusted_name(word)) })
+    and words.all_distinct(word => adjusted_name(word))
+}
+
+// The field has the number of the word that names it, or 0 if none does.
+pub spec fn is_adjusted_as(field: Field, words: [List<u8>]) -> Bool {
+  at = words.find_where(word => adjusted_name(word) == field.name) else return field.adjustment == 0
+  field.adjustment == added_by(words[at])
+}
+
+// A line's words are the instruction's name, its parts, perhaps `signed` and some names, and
+// perhaps `return` and some adjustments.
+pub spec data Layout {
+  name: List<u8>,
+  parts: List<List<u8>>,
+  signed: List<List<u8>>?,
+  adjustments: List<List<u8>>?,
+}
+
+// The words before the first such keyword, and those after it if there is one.
+spec fn cut_at(words: [List<u8>], keyword: [u8]) -> (List<List<u8>>, List<List<u8>>?) {
+  at = words.find_where(word => word == keyword) else return (words, none)
+  (words[..at], words[at + 1..])
+}
 
 pub spec fn layout_of(name: [u8], rest: [List<u8>]) -> Layout {
-  at = rest.find_where(word => word == "signed")
-    else return Layout { name, parts: rest, signed: none }
-  Layout { name, parts: rest[..at], signed: rest[at + 1..] }
+  (front, adjustments) = cut_at(rest, "return")
+  (parts, signed) = cut_at(front, "signed")
+  Layout { name, parts, signed, adjustments }
 }
 
 // After those, it may have `if` and the words of its conditions.
@@ -135,9 +180,10 @@ pub spec fn Layout.is_valid(self) -> Bool {
     and (every part in @parts { is_part(part) })
     and bits.size == 16
     and gives_no_bit_twice(bits)
-    and if @signed is some(names) {
+    and (if @signed is some(names) {
       names.size > 0 and every name in names { has_field(bits, name) }
-    }
+    })
+    and if @adjustments is some(words) { are_adjustments(words, @field_names()) }
 }
 
 // The bits that are written as 0 or 1 are fixed at that, and no others are.
@@ -177,7 +223,8 @@ pub spec fn Layout.describes(self, pattern: Pattern) -> Bool {
   pattern.name == @name
     and has_fixed_bits(pattern.encoding, bits)
     and has_field_bits(pattern.fields, bits)
-    and every field in pattern.fields { field.is_signed == (@signed else []).has(field.name) }
+    and (every field in pattern.fields { field.is_signed == (@signed else []).has(field.name) })
+    and every field in pattern.fields { is_adjusted_as(field, @adjustments else []) }
 }
 
 spec fn without_sign(number: [u8]) -> [u8] {

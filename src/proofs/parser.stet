@@ -23,6 +23,7 @@ spec fn has_added(before: [Field], after: [Field], name: [u8], bit: FieldBit) ->
   after.size == max(before.size, at + 1)
     and after[at].name == name
     and after[at].is_signed == (at < before.size and before[at].is_signed)
+    and after[at].adjustment == (if at < before.size { before[at].adjustment } else { 0 })
     and after[at].bits == (if at < before.size { before[at].bits + [bit] } else { [bit] })
     and every other in 0..before.size { other == at or after[other] == before[other] }
 }
@@ -32,6 +33,16 @@ spec fn has_marked(before: [Field], after: [Field], names: [List<u8>]) -> Bool {
     after[at].name == field.name
       and after[at].bits == field.bits
       and after[at].is_signed == (field.is_signed or names.has(field.name))
+      and after[at].adjustment == field.adjustment
+  }
+}
+
+spec fn has_adjusted(before: [Field], after: [Field], words: [List<u8>]) -> Bool {
+  after.size == before.size and every at, field in before {
+    after[at].name == field.name
+      and after[at].bits == field.bits
+      and after[at].is_signed == field.is_signed
+      and syntax.is_adjusted_as(after[at], words)
   }
 }
 
