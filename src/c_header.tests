@@ -184,6 +184,10 @@ test "a header with conditions decodes every word as the patterns say" {
     with_conditions,
     ["add 0001 x:12", "few n:16 if n > 0x1000 and n < 0x1FFF", "most n:16 if n != 7"],
     ["a 0 x[31:25] y[31:24] signed y if x > y", "b 1 x[31:17] signed x if x > -0x80000000"],
+    [
+      "a 0 x:7 y[31:24] signed y return x-64 y-1 if x < 0 and y < x",
+      "b 1 x:15 return x+8 if x != 8",
+    ],
   )
   expect_decodes(set_of(lines), List.filled_by(encoding.word_count, word => u16(word)))
 }
@@ -191,4 +195,13 @@ test "a header with conditions decodes every word as the patterns say" {
 test "any header with conditions decodes as the patterns say" (drafts: List<Draft>) {
   set_time_limit(120s)
   expect_decodes(set_with_conditions(drafts), List.filled_by(128, word => u16(word)))
+}
+
+test "any header with conditions on adjusted fields decodes as the patterns say" (
+  drafts: List<Draft>,
+  numbers: List<u8>,
+) {
+  set_time_limit(120s)
+  set = set_with_conditions(drafts, numbers.map(number => Int(number) % 9 - 4))
+  expect_decodes(set, List.filled_by(128, word => u16(word)))
 }

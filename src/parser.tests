@@ -348,3 +348,20 @@ test "a damaged adjustment is read or refused, and never crashes" (position: u8,
   at = Int(position) % words.size
   _ = mistakes_in("a x:8 y:8 return {words[..at]}{damage}{words[at + 1..]}")
 }
+
+test "a condition sees a field with its number added" {
+  (rest, bytes): (Str, List<Int>) = each(
+    ("x:2 return x+8 if x != 8", [1, 2, 3]),
+    ("x:2 return x-2 if x < 0", [0, 1]),
+    ("x:2 signed x return x+1 if x >= 1", [0, 1]),
+    ("x:1 y:1 return y+1 if x == y", [2]),
+  )
+  expect low_bytes_matched("a 00000000000000 {rest}") == bytes
+}
+
+test "a condition is judged by the adjusted values" {
+  expect mistakes_in("a rd:3 x:13 return rd+8 if rd != 0\nb rd:3 x:13 return rd+8 if rd < 8") == [
+    "1: 'rd != 0' is always true here, so it rules nothing out",
+    "2: the conditions of 'b' leave no word",
+  ]
+}

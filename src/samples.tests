@@ -73,14 +73,17 @@ pub data Draft { layout: u8, is_signed: Bool, comparison: Comparison, number: u8
 
 const layouts: List<Str> = ["x:3 y:3", "y:2 x:4", "x[1|3] 1 y:2 x[2]", "0 x:2 y:2 0", "x:5 y:1"]
 
-// Keeps each line that can be read, and that doesn't clash with those before it.
-pub fn set_with_conditions(drafts: [Draft]) -> InstructionSet {
+// Keeps each line that can be read, and that doesn't clash with those before it. `added` has what
+// the first lines add to x.
+pub fn set_with_conditions(drafts: [Draft], added: [Int] = []) -> InstructionSet {
   var lines = List<Text>()
   for at, draft in drafts {
     layout = layouts[Int(draft.layout) % layouts.size]
     signed = if draft.is_signed { "signed x" } else { "" }
     right = if draft.number is some(number) { "{Int(number) % 12 - 4}" } else { "y" }
-    line = "p{at} 0000000000 {layout} {signed} if x {draft.comparison.symbol} {right}"
+    amount = added.get(at) else 0
+    returns = if amount == 0 { "" } else { "return x{if amount > 0 { "+" } else { "" }}{amount}" }
+    line = "p{at} 0000000000 {layout} {signed} {returns} if x {draft.comparison.symbol} {right}"
     _ = InstructionSet(parser.parse((lines + [line]).join("\n"))) catch _ { continue }
     lines.push(line)
   }

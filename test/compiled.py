@@ -27,6 +27,8 @@ class Pattern:
     def __init__(self, line):
         line, _, conditions = line.strip().partition(" if ")
         self.conditions = conditions.split(" and ") if conditions else []
+        line, _, adjustments = line.partition(" return ")
+        self.added = {name: int(n, 0) for name, n in re.findall(r"(\w+)([+-]\w+)", adjustments)}
         bits, _, signed = line.partition(" signed ")
         self.name, *parts = bits.split()
         self.signed = signed.split()
@@ -58,7 +60,7 @@ class Pattern:
         digits = {s[1]: d for s, d in zip(self.slots, f"{word:016b}") if s[0] == field}
         binary = "".join(digits.get(bit, "0") for bit in range(max(digits), -1, -1))
         is_negative = field in self.signed and binary[0] == "1"
-        return int(binary, 2) - (2 ** len(binary) if is_negative else 0)
+        return int(binary, 2) - (2 ** len(binary) if is_negative else 0) + self.added.get(field, 0)
 
 
 def words_of(slots):
@@ -205,12 +207,24 @@ def random_condition(rng, plain):
     return f"{left} {rng.choice(list(COMPARISONS))} {right}"
 
 
-def compare_random_conditions(seed):
+def with_adjustments(rng, layout):
+    """Adds a number to most of its fields, or takes one away."""
+    words = [
+        field + rng.choice("+-") + rng.choice([str, hex])(rng.choice([1, 8, 1000, 32768, 65535]))
+        for field in sorted(Pattern(f"p {layout}").fields)
+        if rng.random() < 0.8
+    ]
+    return " ".join([layout, "return", *words]) if words else layout
+
+
+def compare_random_conditions(seed, is_adjusted=False):
     """A few layouts share 1,024 words, so that their patterns often meet, nest or cross."""
     rng = random.Random(seed)
     fixed = rng.sample(range(16), 6)
     root = [rng.choice("01") if at in fixed else "-" for at in range(16)]
     layouts = [random_line(rng, "", root).strip() for _ in range(6)]
+    if is_adjusted:
+        layouts = [with_adjustments(rng, layout) for layout in layouts for _ in range(2)]
     lines, patterns, clashing, mistaken = [], [], [], []
     for number in range(120):
         line = f"p{number} {rng.choice(layouts)}"
@@ -244,10 +258,25 @@ compare("illegal word:16 signed word\n")
 compare("a 00 x[31:18]\nb 01 x[31:18] signed x\nc 10 y[31] y[12:0] signed y\nd 11 z[0] x[13:1]\n")
 compare("a 0 x[31:25] y[31:24] signed y if x > y\nb 1 x[31:17] signed x if x > -0x80000000\n")
 compare("add 0001 x:12\nfew n:16 if n > 0x1000 and n < 0x1FFF\nmost n:16 if n != 7\n")
+compare("""
+    c.lw 010 imm[5:3] rs1:3 imm[2|6] rd:3 00 return rs1+8 rd+8 if rd != 8
+    bra 1110 offset[12:1] signed offset return offset+4
+    scale 1111 exp:4 rd:8 return exp-8
+    halve 1111 exp:4 0000 0000
+""")
+compare("""
+    fits 00 a[30:17] return a+0xFFFF
+    under 01 b[31:18] signed b return b-1 if b != -2147483649
+    above 10 c[31:18] return c-65535 if c > -65535
+    below 11 d[31] e[12:0] signed d return d+1 e-1 if d < e
+""")
+compare("over x[30:15] return x+32768 if x > 0x7FFFFFFF\n")
 for seed in range(12):
     compare_random(seed)
 for seed in range(6):
     compare_random_conditions(seed)
+for seed in range(int(os.environ.get("ADJUSTED_SETS", 0))):  # slow/adjusted.sh runs these.
+    compare_random_conditions(seed, is_adjusted=True)
 
 if not HAS_COMPILER:
     Path(os.environ["SKIP_FILE"]).write_text("there's no C compiler, so only the rest was compared")
