@@ -13,7 +13,10 @@ fn adjust(edit fields: List<Field>, words: [Str]) {
     fail BadLine { message: "'return' needs adjustments after it, as in 'return rd+8'" }
   }
 
-  for word in words {
+  for done, word in words {
+    invariant done == 0 or syntax.are_adjustments(words[..done], names_of(old fields))
+    invariant has_adjusted(old fields, fields, words[..done])
+
     (name, adjustment) = parse_adjustment(word)
     at = fields.find_where(known => known.name == name)
       else fail BadLine { message: "'{word}' adjusts '{name}', which isn't a field here" }

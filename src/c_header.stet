@@ -58,9 +58,10 @@ spec fn has_room(members: Map<Text, MemberType>, fields: [Field]) -> Bool {
   }
 }
 
+proof fn wide_member_holds(field: Field) { claim MemberType.wide.holds(field) }
+
 // The C adds the adjustment in the member's type, so that has to hold the value of the bits too.
 fn needs_wide_member(field: Field) -> Bool {
-  claim MemberType.wide.holds(field)
   claim result or MemberType.narrow.holds(field)
 
   field.lowest_of_bits() + min(field.adjustment, 0) < -(1 << 31)
@@ -83,6 +84,7 @@ fn members_of(decoder: Decoder) -> Map<Text, MemberType> {
       invariant every earlier in decoder.patterns[..done] { has_room(members, earlier.fields) }
       invariant has_room(members, each.fields[..at])
 
+      proof wide_member_holds(field)
       edit member = members.get_or_insert(field.name, :narrow)
       if needs_wide_member(field) { member = :wide }
     }

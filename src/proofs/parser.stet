@@ -162,14 +162,28 @@ proof fn same_names(pattern: Pattern, layout: syntax.Layout, words: [List<u8>]) 
   claim syntax.are_conditions(words, names_of(pattern.fields))
     == syntax.are_conditions(words, layout.field_names())
 
+  has_the_layouts_names(pattern.fields, layout)
+}
+
+proof fn same_adjustable_names(fields: [Field], layout: syntax.Layout, words: [List<u8>]) {
+  require syntax.has_field_bits(fields, syntax.written_in_all(layout.parts))
+  claim syntax.are_adjustments(words, names_of(fields))
+    == syntax.are_adjustments(words, layout.field_names())
+
+  has_the_layouts_names(fields, layout)
+}
+
+proof fn has_the_layouts_names(fields: [Field], layout: syntax.Layout) {
   spec bits = syntax.written_in_all(layout.parts)
-  prove syntax.has_field_bits(pattern.fields, bits)
-  prove every name in names_of(pattern.fields) { layout.field_names().has(name) } by {
+
+  require syntax.has_field_bits(fields, bits)
+
+  claim every name in names_of(fields) { layout.field_names().has(name) } by {
     prove syntax.has_field(bits, name)
   }
 
-  prove every name in layout.field_names() { names_of(pattern.fields).has(name) } by {
+  claim every name in layout.field_names() { names_of(fields).has(name) } by {
     prove syntax.has_field(bits, name)
-    prove has_name(pattern.fields, name)
+    prove has_name(fields, name)
   }
 }
