@@ -64,6 +64,10 @@ proof fn wide_member_holds(field: Field) { claim MemberType.wide.holds(field) }
 fn needs_wide_member(field: Field) -> Bool {
   claim result or MemberType.narrow.holds(field)
 
+  // A file without adjustments keeps the types that it had.
+  claim if field.adjustment == 0 { result == (not field.is_signed and field.top_bit() == 31) }
+
+  proof value_is_in_range(field, 0xFFFF)
   field.lowest_of_bits() + min(field.adjustment, 0) < -(1 << 31)
     or field.highest_of_bits() + max(field.adjustment, 0) >= 1 << 31
 }

@@ -92,6 +92,7 @@ pub fn Field.lowest_of_bits(self) -> Int {
 // The most that they can be worth: all are set but the sign.
 pub fn Field.highest_of_bits(self) -> Int {
   claim every word: u16 { @value_of_bits(word) <= result }
+  claim result == @value_of_bits(0xFFFF) - @lowest_of_bits()
 
   top = @top_bit()
   @bits.sum(bit => if @is_signed and bit.value_bit == top { 0 } else { 1 << bit.value_bit })
