@@ -39,6 +39,8 @@ pub fn Extractor.new(field: Field) -> Extractor {
       }
     } else {
       moves.push(Move { shift, mask })
+
+      // A new move adds just this bit, as a wider one does above.
       prove every word: u16 {
         joined(moves, word) == joined(before, word) | placed(bit, word)
       } by {

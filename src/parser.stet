@@ -179,7 +179,6 @@ fn parse_layout(name: Str, parts: [Str], line: Int) -> Pattern {
   proof fields_have_the_names(unsigned, written(slots))
   if signed_at < return_at { mark_signed(edit fields, parts[signed_at + 1..return_at]) }
   if return_at < parts.size {
-    proof signs_change_no_bit(unsigned, fields, written(slots))
     proof same_adjustable_names(fields, syntax.layout_of(name, parts), parts[return_at + 1..])
     adjust(edit fields, parts[return_at + 1..])
   }

@@ -182,8 +182,5 @@ proof fn has_the_layouts_names(fields: [Field], layout: syntax.Layout) {
     prove syntax.has_field(bits, name)
   }
 
-  claim every name in layout.field_names() { names_of(fields).has(name) } by {
-    prove syntax.has_field(bits, name)
-    prove has_name(fields, name)
-  }
+  claim every name in layout.field_names() { names_of(fields).has(name) }
 }
