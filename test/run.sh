@@ -11,3 +11,8 @@ code=0
 "$PROGRAM" check bad.isa 2> err || code=$?
 test "$code" = 1
 grep -q '^bad.isa:1: error: ' err
+
+# A file with no adjustments gets the very header that it did before there were any.
+cat "$(dirname "$0")/../examples/pixie.isa" > plain.isa
+echo 'far 1101 x[31:26] y[31:26] signed y if x > y' >> plain.isa
+test "$("$PROGRAM" generate plain.isa | cksum)" = '3183939365 5068'
