@@ -27,6 +27,7 @@ Each line has an instruction's name, and then its bits from 15 down to 0. `#` st
 | `rd:4` | a field of four bits, the same as `rd[3:0]` |
 | `offset[8:5]`, `offset[11\|4\|9:8]` | these bits of the field's value, from left to right. A field may have several pieces. Bits go up to 31, and any that you leave out are 0 |
 | `signed offset imm`, after the bits | fields in two's complement. The sign is the value's highest bit |
+| `return rd+8 exp-8`, after those | numbers to add to fields, or to take away, as below |
 | `if rd != 0 and rd < rs`, at the end | conditions on the fields, as below |
 
 A word decodes to the most specific pattern that matches it, whatever the order of the lines. Two
@@ -35,8 +36,29 @@ patterns may share a word only if one lies strictly inside the other. Adding
 
     cpu.isa:5: error: 'discard' overlaps 'move' on line 2, and neither lies inside the other: both match 0x1000 (0001 0000 0000 0000)
 
+### Adjustments
+A field often stores a number that's off by a constant. Straight after the bits and any `signed`
+list, a line may have `return` and one or more adjustments:
+
+    c.lw   010 imm[5:3] rs1:3 imm[2|6] rd:3 00   return rs1+8 rd+8
+    bra    1110 offset[12:1]                     signed offset return offset+4
+    scale  1111 exp:4 rd:8                       return exp-8
+
+An adjustment is one word: a field of the line, `+` or `-`, and a number from 1 to 65535, in decimal
+with no leading zero or in hex after `0x`. It's a mistake to have nothing after `return`, to have
+any other word there, or to adjust a field twice.
+
+The decoder gathers the field's bits, applies its sign, and then adds the number or takes it away.
+So 0x4188 is `c.lw` with `rs1` 11 and `rd` 10, 0xEFFE is `bra` with `offset` 0, and 0xF301 is
+`scale` with `exp` -5. The result never wraps, and may be negative though the field is unsigned. If
+it may not fit an `int32_t`, the struct's member is an `int64_t`.
+
+An adjustment belongs to its own line. A special case doesn't inherit it, and a field that an
+instruction doesn't have is still 0.
+
 ### Conditions
-After the bits and any `signed` list, a line may have `if` and conditions joined by `and`:
+After the bits, any `signed` list and any adjustments, a line may have `if` and conditions joined by
+`and`:
 
     move    0001 rd:4 rs:4 0000           if rd != 0
     discard 0001 0000 rs:4 rt:4
@@ -47,6 +69,7 @@ A condition is three words: a field of the line; `==`, `!=`, `<`, `<=`, `>` or `
 a field of the line. A number is decimal, or hex after `0x`, and may start with `-`. A decimal can't
 have a leading zero, since `0010` looks like bits. Fields are compared as the whole numbers that the
 decoder gives, with their signs and left-out bits, so a signed byte can be `-1` but never `0xFF`.
+That includes adjustments: `return rd+8 if rd != 8` rules out the words whose `rd` bits are all 0.
 
 A pattern matches a word when its fixed bits match and all its conditions hold. Overlaps and special
 cases go by those words, however they're written: `move` no longer crosses `discard`, and a special
@@ -81,10 +104,11 @@ This prints `beqz r3, -4`. `pixie_identify(word)` returns just the `op`.
 - **Reading.** A file is read exactly when each line is blank, or follows the syntax, has a name of
   its own, and has conditions (if any) that each rule out a word and together leave one. Otherwise
   each line that doesn't gets one error, and no other line does. If it's read, each line that isn't
-  blank gives one pattern, with the name, fixed bits, fields, signs and conditions that are written
-  there. No bit of a word has two owners, and no bit of a value is given twice. A line that has a
-  stray line break inside it, such as a lone CR, gets an error, so a comment can't hide the next
-  pattern. The syntax is as src/syntax.stet states it. Which field names C reserves is only tested.
+  blank gives one pattern, with the name, fixed bits, fields, signs, adjustments and conditions that
+  are written there. No bit of a word has two owners, and no bit of a value is given twice. A line
+  that has a stray line break inside it, such as a lone CR, gets an error, so a comment can't hide
+  the next pattern. The syntax is as src/syntax.stet states it. Which field names C reserves is only
+  tested.
 - **Overlaps.** Once the file is read, its patterns are accepted exactly when every two either share
   no word or lie one strictly inside the other. Otherwise each pattern that clashes with one above
   it gets one error, which names the first of those and the lowest word that they share.
@@ -93,10 +117,11 @@ This prints `beqz r3, -4`. `pixie_identify(word)` returns just the `op`.
 - **Switches.** With their `if`s, they take each word to the most specific pattern that matches it,
   and call it illegal exactly when none does. No switch has the same case twice.
 - **Conditions.** No word decodes to a pattern unless all its conditions are true of the values that
-  the shifts and masks give its fields.
+  the shifts, masks and adjustments give its fields.
 - **Fields.** The shifts and masks put each bit where the pattern says, and leave 0 in those that it
-  skips. Above the highest bit they extend the sign of a signed field, and leave 0 in any other. The
-  type that's chosen for a member of the struct holds every value of its fields.
+  skips. Above the highest bit they extend the sign of a signed field, and leave 0 in any other. An
+  adjusted field is exactly that value, plus or minus its number. The type that's chosen for a
+  member of the struct holds every value of its fields, both before and after they're adjusted.
 - **Unused encodings.** They hold each illegal word once, and no other word, and the list draws each
   one's bits as they are.
 - **Warnings.** `generate` and `check` warn of just the patterns that no word decodes to.
@@ -111,13 +136,15 @@ and the unused encodings before they're listed, for all 65,536 words. It's prove
 miss no word, and that they always pass, so no file makes decodegen exit with 3.
 
 **Only tested:**
-- **The C text.** The proofs stop at the switches, comparisons, shifts and masks, before they're
-  printed. The tests run the printed header in a small C interpreter (src/c_reader.tests and
+- **The C text.** The proofs stop at the switches, comparisons, shifts, masks and sums, before
+  they're printed. The tests run the printed header in a small C interpreter (src/c_reader.tests and
   src/c_machine.tests), which needs no compiler: every word for the sample console and a few sets
   with conditions, and the words in and around each pattern for generated sets. Where there's a C
   compiler, test/compiled.py also compiles headers for sample and random patterns, and compares
   every word with a separate model. Only that shows that a real compiler accepts them.
+  slow/adjusted.sh does the same for random patterns with adjustments.
 - That no pattern's conditions are printed in more than one `if`.
+- That a file with no adjustments gives the output that it did before there were any.
 - Which error a line gets, the rest of the messages' wording, the example word's hex, and the counts
   that `unused` and `check` print.
 - The command line, that the finished text is what's printed or saved, and that a failed run leaves
