@@ -100,53 +100,53 @@ int main(void) {
 This prints `beqz r3, -4`. `pixie_identify(word)` returns just the `op`.
 
 ## How sure it is
-**Proved,** for every pattern file:
-- **Reading.** A file is read exactly when each line is blank, or follows the syntax, has a name of
-  its own, and has conditions (if any) that each rule out a word and together leave one. Otherwise
-  each line that doesn't gets one error, and no other line does. If it's read, each line that isn't
-  blank gives one pattern, with the name, fixed bits, fields, signs, adjustments and conditions that
-  are written there. No bit of a word has two owners, and no bit of a value is given twice. A line
-  that has a stray line break inside it, such as a lone CR, gets an error, so a comment can't hide
-  the next pattern. The syntax is as src/syntax.stet states it. Which field names C reserves is only
-  tested.
-- **Overlaps.** Once the file is read, its patterns are accepted exactly when every two either share
-  no word or lie one strictly inside the other. Otherwise each pattern that clashes with one above
-  it gets one error, which names the first of those and the lowest word that they share.
-- **Errors.** Whichever the command, every error of those two kinds is printed, and the exit code
-  is 1.
-- **Switches.** With their `if`s, they take each word to the most specific pattern that matches it,
-  and call it illegal exactly when none does. No switch has the same case twice.
-- **Conditions.** No word decodes to a pattern unless all its conditions are true of the values that
-  the shifts, masks and adjustments give its fields.
-- **Fields.** The shifts and masks put each bit where the pattern says, and leave 0 in those that it
-  skips. Above the highest bit they extend the sign of a signed field, and leave 0 in any other. An
-  adjusted field is exactly that value, plus or minus its number. The type that's chosen for a
-  member of the struct holds every value of its fields, both before and after they're adjusted.
-- **Unused encodings.** They hold each illegal word once, and no other word, and the list draws each
-  one's bits as they are.
+**Proved,** for every pattern file. It has to be UTF-8 text, even in its comments, or it can't be
+read at all. The proofs cover the decoder as decodegen works it out, and stop before it's printed as
+C.
+- **Reading.** Each line that isn't blank or a comment gives one pattern or one error. The pattern
+  has the name, fixed bits, fields, signs, adjustments and conditions that you wrote. No bit of the
+  word is used twice, and no bit of a field's value is given twice.
+- **Mistakes.** A line gets an error exactly when it breaks the syntax (src/syntax.stet states it),
+  its name is taken, one of its conditions rules nothing out, or its conditions leave no word. A
+  stray line break inside a line, such as a lone CR, is an error too, so a comment can't hide the
+  next pattern.
+- **Overlaps.** If no line has a mistake, the patterns are accepted exactly when every two either
+  share no word or lie one strictly inside the other. Otherwise each pattern that clashes with one
+  above it gets one error, which names the first of those and the lowest word that they share.
+- **Errors.** Whichever the command, each of those errors is printed, and the exit code is 1.
+- **Switches.** The switches and their `if`s take each word to the most specific pattern that
+  matches it, and call it illegal exactly when none does. No switch has the same case twice.
+- **Conditions.** No word decodes to a pattern unless all its conditions are true of the field
+  values that come back, with any adjustments made.
+- **Fields.** Each bit lands where the pattern says, and bits that it leaves out are 0. A signed
+  field keeps its sign. An adjusted field is exactly the value of its bits, plus or minus your
+  number. The type that's chosen for a member of the struct is wide enough for every such value.
+- **Unused encodings.** The list has each illegal word once, and no other word.
 - **Warnings.** `generate` and `check` warn of just the patterns that no word decodes to.
-- **Writing.** The header is made from the patterns that were read. It's written only after the
-  check below, and only to a path that was found not to be the pattern file.
+- **Writing.** The header is made from the patterns that were read, and is written only after the
+  check below. The file that `-o` names is first found not to be the pattern file. Nothing guards a
+  shell's `>` or `>>`.
 
 Reading, the search for overlaps, building the decoder and finding the unused encodings always
 finish, and can't crash unless memory or stack runs out.
 
-**Checked on every run** as well: the switches and fields before a header or a summary is written,
-and the unused encodings before they're listed, for all 65,536 words. It's proved that these checks
-miss no word, and that they always pass, so no file makes decodegen exit with 3.
+**Checked on every run** as well, for all 65,536 words: the switches and fields before a header or a
+summary is written, and the unused encodings before they're listed. These checks don't read the C
+text. It's proved that they miss no word and always pass, so no file makes decodegen exit with 3.
 
 **Only tested:**
-- **The C text.** The proofs stop at the switches, comparisons, shifts, masks and sums, before
-  they're printed. The tests run the printed header in a small C interpreter (src/c_reader.tests and
-  src/c_machine.tests), which needs no compiler: every word for the sample console and a few sets
-  with conditions, and the words in and around each pattern for generated sets. Where there's a C
-  compiler, test/compiled.py also compiles headers for sample and random patterns, and compares
-  every word with a separate model. Only that shows that a real compiler accepts them.
-  slow/adjusted.sh does the same for random patterns with adjustments.
+- **The C text.** That it does what the proved decoder does, that its casts keep an adjusted field
+  from wrapping, and that a field that an instruction doesn't have is 0. The tests run the printed
+  header in a small C interpreter (src/c_reader.tests and src/c_machine.tests): every word for the
+  sample console and a few sets with conditions, and the words in and around each pattern for
+  generated sets. Where there's a C compiler, test/compiled.py also compiles headers for sample and
+  random patterns, and compares every word with a separate model. Only that shows that a real
+  compiler accepts them. slow/adjusted.sh does the same for random patterns with adjustments.
+- Which field names are refused because C reserves them.
 - That no pattern's conditions are printed in more than one `if`.
 - That a file with no adjustments gives the output that it did before there were any.
-- Which error a line gets, the rest of the messages' wording, the example word's hex, and the counts
-  that `unused` and `check` print.
+- Which error a line gets, and how errors and warnings are printed: their file, line number and
+  wording, and the example word's hex. Also the counts that `unused` and `check` print.
 - The command line, that the finished text is what's printed or saved, and that a failed run leaves
   the old header in place.
 
