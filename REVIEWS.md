@@ -34,3 +34,35 @@
   piping the program into itself, and six runs writing one header at once.
 - **Size.** All 131,071 patterns with every field adjusted take about 10 s. A thousand with
   conditions and no fixed bits take 2 to 7 s, and four thousand about 18 s.
+
+## 2027-01-07, at 2c8c025 (the command line, messages and nested conditions)
+**No bug found.** This review looked where the one above didn't.
+
+### For the owner to decide
+1. **`-o` replaces any file but the one that it's reading, without a word.** `generate a.isa -o b.isa`
+   puts a header in place of a second pattern file, and exits with 0. So does
+   `cat a.isa | decodegen generate /dev/stdin -o a.isa`, where it can't tell which file it's reading.
+   It doesn't ask whether the old file is one of its own headers.
+2. **Two decoders with the default prefix give wrong answers, and no warning.** README.md names this
+   gap. Generate `a 0 x:15` and `b 1 y:15` as two headers, and include both. That compiles cleanly
+   under `-Wall -Wextra`, and `isa_identify(0x8000)` is illegal, since the second is skipped.
+   Prefixes that differ only in case, such as `cpu` and `CPU`, share an include guard too.
+
+### What was tried
+- **Conditions inside conditions.** 800 random sets (39,123 patterns) were grown by making special
+  cases of special cases, and then shuffled. Nearly all had a switch that goes on to a later test.
+  Each header was compiled as C99, C2x, C++11 or C++20, included twice and beside another decoder,
+  with no warning. A new model agreed on every word's name, and on the fields of every seventh word.
+- **Messages and counts,** which are only tested. With clashing lines, comments and blank lines mixed
+  into those sets, 21,454 overlap errors had just the model's lines, wording and example word. So did
+  1,291 warnings of covered patterns. The counts of words and switches were right, and no pattern had
+  two `if`s. About 30 odd files, with stray line breaks, control characters and numbers, did as
+  README.md and NOTES.md say.
+- **The command line and files.** About 40 runs: misplaced, repeated and empty options, bad prefixes,
+  names that aren't UTF-8, named pipes on either side, /dev/stdout, dangling and looping links, `..`
+  through a link, closed streams and a limit on file size. A replaced header keeps its permissions.
+- **Stopping it as it saves.** SIGINT, SIGTERM and SIGKILL left the old header or the whole new one.
+  A hidden temporary file can stay behind, and the next run removes it.
+- **Awkward sizes.** Each of these took 5 s or less: 32,768 scattered gaps, 16,384 small patterns with
+  conditions, 100 nested conditions over 65,536 special cases, 32,768 field names, 65,536 overlaps
+  and 500,000 bad lines. One line with 4,000 conditions took 12 s.
