@@ -107,6 +107,37 @@ test "the decoder never overwrites the patterns" with scenarios {
   })
 }
 
+const old_header =
+  "/* Generated by decodegen. To change it, edit the patterns and generate it again. */\r\n"
+    + "#ifndef ISA_DECODER_H\r\n#define ISA_DECODER_H\r\n#endif\r\n"
+
+const not_ours = CommandResult {
+  exit_code: 2,
+  stderr: "decodegen: --out would overwrite a file that decodegen didn't write\n",
+}
+
+test "the decoder never overwrites what was written by hand" with scenarios {
+  contents = each(
+    "mac 1 x:15\n",
+    "int main(void) \{ return 0; }\n",
+    "/* My own helpers, above a pasted decoder. */\n{old_header}",
+    two_patterns,
+  )
+  with_patterns(two_patterns, () => {
+    write_file("mine", contents)
+    expect run_command("generate cpu.isa -o mine") == not_ours
+    expect read_file("mine") == contents
+  })
+}
+
+test "the decoder replaces an old header, or an empty file" with scenarios {
+  with_patterns(two_patterns, () => {
+    write_file("cpu.h", each(old_header, ""))
+    expect run_command("generate cpu.isa -o cpu.h") == CommandResult {}
+    expect read_file("cpu.h") == run_command("generate cpu.isa").stdout
+  })
+}
+
 test "whatever fails, the decoder is the old one or the new one" with scenarios {
   set_time_limit(120s)
   with_patterns(two_patterns, () => {
