@@ -1,5 +1,6 @@
 // The command line. This is the only module that reads, writes or prints.
 import cli
+import file_details
 import io
 import ./c_header
 import ./decoder { Decoder, FailedCheck }
@@ -33,6 +34,35 @@ type OutputIsInput {}
 const exit_rejected: u8 = 1
 const exit_cannot_run: u8 = 2
 const exit_failed_check: u8 = 3
+
+// These are written to and never replaced, even if the shell has sent them to a regular file.
+const standard_streams: List<Str> = [
+  "/dev/stdout", "/dev/fd/1", "/proc/self/fd/1", "/dev/stderr", "/dev/fd/2", "/proc/self/fd/2",
+]
+
+spec fn may_be_lost(contents: [u8]) -> Bool {
+  contents.is_empty() or contents.starts_with("/* Generated by decodegen.")
+}
+
+// Nothing that was written by hand is replaced. Wherever the program saves, it has found that the
+// path is a standard stream or a link to one, that no regular file is there, or what the file
+// holds.
+claim before io.save_or_print(out, _) {
+  if out is some(path) {
+    standard_streams.has(path.display())
+      or (any file_details.link_target(link) returned target {
+        link == path and standard_streams.any(name => name.bytes == target)
+      })
+      or (last io.stat(path) returned found and found?.kind != :file)
+      or every contents: List<u8> {
+        if io.holds(path.display(), contents) { may_be_lost(contents) }
+      }
+  }
+}
+
+// No write can come between that look and the save.
+claim before io.save_or_print(_, _) { io.save_or_print never called }
+claim never uses files except [files.read, io.save_or_print]
 
 fn Command.patterns_file(self) -> cli.File {
   match self {

@@ -1,5 +1,7 @@
 // These tests run the real main on a simulated machine.
-import server/scenarios { CommandResult, check_all_or_nothing, read_file, run_command, write_file }
+import server/scenarios {
+  CommandResult, check_all_or_nothing, read_file, read_file_bytes, run_command, write_file,
+}
 import ./c_machine
 import ./c_reader
 
@@ -135,6 +137,27 @@ test "the decoder replaces an old header, or an empty file" with scenarios {
     write_file("cpu.h", each(old_header, ""))
     expect run_command("generate cpu.isa -o cpu.h") == CommandResult {}
     expect read_file("cpu.h") == run_command("generate cpu.isa").stdout
+  })
+}
+
+// The file begins with some of a header, so that many are near misses.
+test "a file is replaced just if it's empty or begins as a header does" (
+  shared_size: u8,
+  rest: List<u8>,
+  is_linked: Bool,
+) with scenarios {
+  contents = concat([old_header.first_bytes(Int(shared_size) % 32), rest])
+  with_patterns(two_patterns, () => {
+    write_file("target", contents)
+    file_details.make_symlink("target", "link")
+    ended = run_command("generate cpu.isa -o {if is_linked { "link" } else { "target" }}")
+    if contents.is_empty() or contents.starts_with("/* Generated by decodegen.") {
+      expect ended == CommandResult {}
+      expect read_file("target") == run_command("generate cpu.isa").stdout
+    } else {
+      expect ended == not_ours
+      expect read_file_bytes("target") == contents
+    }
   })
 }
 
