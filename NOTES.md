@@ -24,6 +24,8 @@ inside another when the other matches all of its words, and more, however the tw
 8. No word decodes to a pattern unless all of that pattern's conditions are true of the field values
    that the decoder returns.
 9. A file with no adjustments gives the same output as it did before there were any.
+10. `-o` never replaces a file that has something in it and doesn't begin as a header does. Every
+    header begins with `/* Generated by decodegen.`, and always will.
 
 ## Other rules
 - The header is the only output.
@@ -57,3 +59,8 @@ inside another when the other matches all of its words, and more, however the tw
   unsigned one has bit 31, or if an adjustment can take one out of an `int32_t`'s range, whatever
   the conditions. It's 0 for an instruction that doesn't have the field.
 - `generate` prints the header unless it's given `-o`, which may not name the pattern file.
+- `-o` looks at the old file last, so its refusal follows any warnings. An empty file that can't be
+  read is refused like any other that can't.
+- `-o` takes /dev/stdout, /dev/stderr, their numbers in /dev/fd and /proc/self/fd, and a link straight
+  to one of those as a stream, wherever the shell has sent it. Any other path is judged by the file
+  that it leads to.

@@ -13,6 +13,10 @@ Build it with `stet release -o out/decodegen`, and then:
 It exits with 1 for a mistake in the patterns, with 2 for a wrong command or a file that can't be
 read or written, and with 3 if its own result fails the check, which is proved never to happen.
 
+`-o` replaces a file only if it's empty or begins with `/* Generated by decodegen.`, as every header
+does. Any other file, or one that it can't read, is left as it was, and the exit code is 2. To use
+that name anyway, delete the file. Pipes, devices and /dev/stdout are simply written to.
+
 ## Patterns
 Each line has an instruction's name, and then its bits from 15 down to 0. `#` starts a comment.
 
@@ -124,8 +128,10 @@ C.
 - **Unused encodings.** The list has each illegal word once, and no other word.
 - **Warnings.** `generate` and `check` warn of just the patterns that no word decodes to.
 - **Writing.** The header is made from the patterns that were read, and is written only after the
-  check below. The file that `-o` names is first found not to be the pattern file. Nothing guards a
-  shell's `>` or `>>`.
+  check below. The file that `-o` names is first found not to be the pattern file. If it's a
+  regular file, and isn't named as standard output or error, it's also found to be empty or to begin
+  as a header does. That's just before the save, so what another program writes there during the
+  save can still be lost. Nothing guards a shell's `>` or `>>`.
 
 Reading, the search for overlaps, building the decoder and finding the unused encodings always
 finish, and can't crash unless memory or stack runs out.
@@ -148,7 +154,8 @@ text. It's proved that they miss no word and always pass, so no file makes decod
 - Which error a line gets, and how errors and warnings are printed: their file, line number and
   wording, and the example word's hex. Also the counts that `unused` and `check` print.
 - The command line, that the finished text is what's printed or saved, and that a failed run leaves
-  the old header in place.
+  the old header in place. Also that `-o` does replace an old header or an empty file, and what it
+  prints when it refuses another.
 
 A few thousand patterns take under a second. The largest possible set has 131,071, and takes about
 12 seconds to generate (slow/largest.sh). A pattern with conditions is tried on every word that has

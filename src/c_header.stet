@@ -7,6 +7,9 @@ import ./field_test { FieldTest }
 import ./pattern { Pattern }
 import ./switch_tree { Node, Switch }
 
+// Every header begins with this, and always will, since it's how `-o` knows one.
+pub const signature = "/* Generated by decodegen."
+
 type Writer {
   decoder: read Decoder,
   prefix: Str,
@@ -18,10 +21,7 @@ type Writer {
 pub fn render(decoder: Decoder, prefix: Str) -> Text {
   var writer = Writer { decoder, prefix, members: members_of(decoder) }
   guard = "{prefix.upper_ascii()}_DECODER_H"
-  writer.line(
-    0,
-    "/* Generated by decodegen. To change it, edit the patterns and generate it again. */",
-  )
+  writer.line(0, "{signature} To change it, edit the patterns and generate it again. */")
   writer.line(0, "#ifndef {guard}\n#define {guard}\n\n#include <stdint.h>\n")
 
   writer.write_enum()

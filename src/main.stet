@@ -30,6 +30,7 @@ Options is cli.Cli { command as "COMMAND" }
 Output is cli.Cli { out as "-o --out FILE", prefix as "--prefix NAME" }
 
 type OutputIsInput {}
+type OutputIsNotHeader {}
 
 const exit_rejected: u8 = 1
 const exit_cannot_run: u8 = 2
@@ -99,6 +100,23 @@ fn print_mistakes(file: cli.File, mistakes: [Mistake]) {
   for mistake in mistakes { io.print_error(error_line(file, mistake)) }
 }
 
+fn is_standard_stream(path: Path) -> Bool {
+  if standard_streams.has(path.display()) { return true }
+
+  // If it's no link, or one that can't be read, it gets the same look as any other file.
+  target = file_details.link_target(path) catch _ { return false }
+  standard_streams.any(name => name.bytes == target)
+}
+
+// Fails unless a save would replace nothing, an empty file or a header.
+fn check_replaceable(path: Path) {
+  if is_standard_stream(path) or io.stat(path)?.kind != :file { return }
+
+  var start = List.filled(c_header.signature.size, u8(0))
+  size = io.open(path).read_at(0, edit start)
+  if size > 0 and start[..size] != c_header.signature.bytes { fail OutputIsNotHeader {} }
+}
+
 fn run(command: Command) {
   claim never fails FailedCheck
 
@@ -147,6 +165,9 @@ fn run(command: Command) {
       out = output.out?.path()
       if out is some(path) and io.is_same_file(path, file.path()) { fail OutputIsInput {} }
       header = c_header.render(generate_and_warn(set, file), output.prefix)
+
+      // This comes last, since the file may have changed while the header was being made.
+      if out is some(path) { check_replaceable(path) }
       io.save_or_print(out, add => add(header))
     }
     :unused(_) => io.write_stdout(report.gap_list(unused.find_gaps(set)))
@@ -175,6 +196,12 @@ fn main() -> u8 {
       }
       OutputIsInput(_) => {
         return io.report(exit_cannot_run, "decodegen: --out would overwrite the patterns")
+      }
+      OutputIsNotHeader(_) => {
+        return io.report(
+          exit_cannot_run,
+          "decodegen: --out would overwrite a file that decodegen didn't write",
+        )
       }
       io.Error(e) => return io.report(exit_cannot_run, "decodegen: {e}")
     }

@@ -1,6 +1,7 @@
 // These tests run the real main on a simulated machine.
 import server/scenarios {
-  CommandResult, check_all_or_nothing, read_file, read_file_bytes, run_command, write_file,
+  CommandResult, check_all_or_nothing, check_concurrent, read_file, read_file_bytes, run_command,
+  write_file,
 }
 import ./c_machine
 import ./c_reader
@@ -83,21 +84,21 @@ test "generate prints the header, or saves it" with scenarios {
 
 test "patterns that are rejected leave the previous decoder alone" with scenarios {
   with_patterns("high 1 x:15\nodd x:15 1\n", () => {
-    write_file("cpu.h", "previous")
+    write_file("cpu.h", old_header)
     stderr =
       "cpu.isa:2: error: 'odd' overlaps 'high' on line 1, and neither lies inside the other: "
         + "both match 0x8001 (1000 0000 0000 0001)\n"
     expect run_command("generate cpu.isa -o cpu.h") == CommandResult { exit_code: 1, stderr }
-    expect read_file("cpu.h") == "previous"
+    expect read_file("cpu.h") == old_header
   })
 }
 
 test "a file whose lines end with CR isn't taken for one long comment" with scenarios {
   with_patterns("# My console\rlow 0 x:15\rhigh 1 x:15\r", () => {
-    write_file("cpu.h", "previous")
+    write_file("cpu.h", old_header)
     stderr = "cpu.isa:1: error: a line ends with LF or CR LF, but this one is broken by a lone CR\n"
     expect run_command("generate cpu.isa -o cpu.h") == CommandResult { exit_code: 1, stderr }
-    expect read_file("cpu.h") == "previous"
+    expect read_file("cpu.h") == old_header
   })
 }
 
@@ -161,10 +162,39 @@ test "a file is replaced just if it's empty or begins as a header does" (
   })
 }
 
+test "a file that can't be read is left alone" with scenarios {
+  contents = each(old_header, "", "mine")
+  with_patterns(two_patterns, () => {
+    write_file("cpu.h", contents)
+    file_details.chmod("cpu.h", 0o200)
+    expect run_command("generate cpu.isa -o cpu.h")
+      == CommandResult { exit_code: 2, stderr: "decodegen: \"cpu.h\": access is denied\n" }
+    file_details.chmod("cpu.h", 0o600)
+    expect read_file("cpu.h") == contents
+  })
+}
+
+test "a mistake in the patterns comes before a refusal to overwrite" with scenarios {
+  with_patterns("high 1 x:15\nodd x:15 1\n", () => {
+    write_file("cpu.h", "int mine;\n")
+    ended = run_command("generate cpu.isa -o cpu.h")
+    expect (ended.exit_code, ended.stderr.lines().size) == (1, 1)
+    expect ended.stderr.contains("both match 0x8001")
+    expect read_file("cpu.h") == "int mine;\n"
+  })
+}
+
+test "two runs can write one header at the same time" with scenarios {
+  with_patterns(two_patterns, () => {
+    if each(true, false) { write_file("cpu.h", old_header) }
+    check_concurrent("generate cpu.isa -o cpu.h", "generate cpu.isa -o cpu.h --prefix cpu")
+  })
+}
+
 test "whatever fails, the decoder is the old one or the new one" with scenarios {
   set_time_limit(120s)
   with_patterns(two_patterns, () => {
-    write_file("cpu.h", "previous")
+    write_file("cpu.h", old_header)
     check_all_or_nothing("generate cpu.isa -o cpu.h")
   })
 }
