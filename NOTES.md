@@ -23,9 +23,12 @@ inside another when the other matches all of its words, and more, however the tw
    two owners, and no bit of a field's value is given twice.
 8. No word decodes to a pattern unless all of that pattern's conditions are true of the field values
    that the decoder returns.
-9. A file with no adjustments gives the same output as it did before there were any.
+9. A file with no adjustments gives the same output as it did before there were any, but for the
+   lines that guard against a second inclusion.
 10. `-o` never replaces a file that has something in it and doesn't begin as a header does. Every
     header begins with `/* Generated by decodegen.`, and always will.
+11. No header is skipped in silence for a different one, and the same patterns and prefix always give
+    the same bytes.
 
 ## Other rules
 - The header is the only output.

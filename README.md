@@ -87,8 +87,7 @@ In the header, a pattern's conditions are one `if` inside the switches, and are 
 constant. If they only fix more bits, as `rd == 3` does, the switches test those bits instead.
 
 ## Using the decoder
-The header is C99, and works in C++ too. Without `--prefix`, its names begin with `isa`. If you
-include two decoders, give each its own prefix, or the compiler will skip the second. A field
+The header is C99, and works in C++ too. Without `--prefix`, its names begin with `isa`. A field
 becomes a member of a struct, so don't name one after a macro that you use, such as complex.h's `I`.
 
 ```c
@@ -102,6 +101,20 @@ int main(void) {
 }
 ```
 This prints `beqz r3, -4`. `pixie_identify(word)` returns just the `op`.
+
+### Two decoders
+Give each its own `--prefix`. If one source file includes two headers that differ, and whose
+prefixes are the same or differ only in case, the compile stops with an error that says so. The same
+header twice, or a copy of it, is fine.
+
+The include guard does this by holding a 64-bit hash of the header's C, so there are limits:
+- Two different headers have about one chance in 2^64 of being taken for copies.
+- The hash is made when the header is, so an edit by hand isn't noticed.
+- A header from before the guard had a hash is still skipped if it comes second. If it comes first,
+  any newer one with its prefix stops the compile. Generate it again.
+- Headers in separate source files aren't compared. Each file uses its own decoder.
+- Different prefixes can still spell one name, as `cpu` with an instruction `illegal` and `cpu_op`
+  both spell `CPU_OP_ILLEGAL`. Avoid a prefix that's another's followed by `_op`.
 
 ## How sure it is
 **Proved,** for every pattern file. It has to be UTF-8 text, even in its comments, or it can't be
@@ -148,9 +161,12 @@ text. It's proved that they miss no word and always pass, so no file makes decod
   generated sets. Where there's a C compiler, test/compiled.py also compiles headers for sample and
   random patterns, and compares every word with a separate model. Only that shows that a real
   compiler accepts them. slow/adjusted.sh does the same for random patterns with adjustments.
+- That two different headers with one prefix stop the compile, and that other pairs don't. Where
+  there's a C compiler, test/two_headers.py tries random pairs that differ by one thing at most.
 - Which field names are refused because C reserves them.
 - That no pattern's conditions are printed in more than one `if`.
-- That a file with no adjustments gives the output that it did before there were any.
+- That a file with no adjustments gives the output that it did before there were any, but for the
+  include guard.
 - Which error a line gets, and how errors and warnings are printed: their file, line number and
   wording, and the example word's hex. Also the counts that `unused` and `check` print.
 - The command line, that the finished text is what's printed or saved, and that a failed run leaves

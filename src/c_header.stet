@@ -1,5 +1,7 @@
 // Writes a checked decoder as one header, for C99 or C++. Every shift, mask and key is printed just
 // as it was checked, so don't compute any here.
+import codec
+import sha256
 import ./decoder { Decoder }
 import ./extractor { Extractor, Shift }
 import ./field { Adjustment, Field, value_is_in_range }
@@ -20,22 +22,37 @@ type Writer {
 // `prefix` begins each name that the header declares.
 pub fn render(decoder: Decoder, prefix: Str) -> Text {
   var writer = Writer { decoder, prefix, members: members_of(decoder) }
-  guard = "{prefix.upper_ascii()}_DECODER_H"
-  writer.line(0, "{signature} To change it, edit the patterns and generate it again. */")
-  writer.line(0, "#ifndef {guard}\n#define {guard}\n\n#include <stdint.h>\n")
-
+  writer.line(0, "#include <stdint.h>\n")
   writer.write_enum()
   writer.write_struct()
   writer.write_names()
 
-  // A condition may need a field's sign. A file without conditions keeps its old header exactly.
+  // A condition may need a field's sign. A file without conditions keeps its old C exactly.
   has_conditions = decoder.patterns.any(each => not each.conditions.is_empty())
   if has_conditions { writer.write_sign_extend() }
   writer.write_identify()
   if not has_conditions { writer.write_sign_extend() }
   writer.write_decode()
-  writer.line(0, "#endif")
-  writer.output
+  "{signature} To change it, edit the patterns and generate it again. */\n"
+    + with_include_guard(writer.output, prefix)
+}
+
+// The guard's value is a hash of all that it guards, so a second header can tell whether it's a
+// copy of the first. That has 64 bits, which any preprocessor can compare. A second macro could
+// clash with a field's name or with another prefix. `+ 0` is for a guard with no value, as older
+// headers have.
+fn with_include_guard(body: Str, prefix: Str) -> Text {
+  guard = "{prefix.upper_ascii()}_DECODER_H"
+  hash = "0x{codec.hex(sha256.sha256(body)[..8]).upper_ascii()}"
+  """
+    #ifndef {guard}
+    #define {guard} {hash}
+
+    {body}#elif {guard} + 0 != {hash}
+    #error "A different decoder already uses the prefix {prefix}, ignoring case. Give each its own --prefix."
+    #endif
+
+    """
 }
 
 table MemberType | c_name: Str {

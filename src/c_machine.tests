@@ -118,7 +118,7 @@ fn convert(value: Value, kind: CType) -> Value {
 fn x_after(statements: Str) -> Int {
   text = """
     #ifndef T_DECODER_H
-    #define T_DECODER_H
+    #define T_DECODER_H 1
     #include <stdint.h>
     enum t_op \{ NONE, };
     struct t_instruction \{ enum t_op op; int64_t x; };
@@ -131,6 +131,8 @@ fn x_after(statements: Str) -> Int {
       {statements}
       return out;
     }
+    #elif T_DECODER_H + 0 != 1
+    #error "another"
     #endif
     """
   decode(read_header(text, "t"), "t", 0x8001).fields[0].1

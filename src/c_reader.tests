@@ -62,11 +62,15 @@ type Reader { tokens: List<Text>, prefix: Text, at: Size = 0, header: Header = H
 pub fn read_header(text: Str, prefix: Str) -> Header {
   var reader = Reader { tokens: tokens_of(text), prefix }
   guard = "{prefix.upper_ascii()}_DECODER_H"
-  reader.pass("#ifndef {guard} #define {guard} #include <stdint.h>")
+  reader.pass("#ifndef {guard} #define {guard}")
+  hash = reader.next()
+  reader.pass("#include <stdint.h>")
   reader.read_enum()
   reader.read_struct()
   reader.read_names()
   while reader.accept("static inline") { reader.read_function() }
+  reader.pass("#elif {guard} + 0 != {hash} #error")
+  if not reader.next().starts_with("\"") { panic("expected a message") }
   reader.pass("#endif")
   if reader.at < reader.tokens.size { panic("there's more after #endif") }
   reader.header

@@ -82,6 +82,13 @@ test "generate prints the header, or saves it" with scenarios {
   })
 }
 
+test "the same patterns and prefix give the same bytes, whatever their file" with scenarios {
+  with_patterns(two_patterns, () => {
+    write_file("copy.isa", "# A copy\n{two_patterns}")
+    expect run_command("generate copy.isa") == run_command("generate cpu.isa")
+  })
+}
+
 test "patterns that are rejected leave the previous decoder alone" with scenarios {
   with_patterns("high 1 x:15\nodd x:15 1\n", () => {
     write_file("cpu.h", old_header)

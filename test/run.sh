@@ -12,7 +12,10 @@ code=0
 test "$code" = 1
 grep -q '^bad.isa:1: error: ' err
 
-# A file with no adjustments gets the very header that it did before there were any.
+# A file with no adjustments gets the very header that it did before there were any, once its
+# include guard is put back as it was then.
 cat "$(dirname "$0")/../examples/pixie.isa" > plain.isa
 echo 'far 1101 x[31:26] y[31:26] signed y if x > y' >> plain.isa
-test "$("$PROGRAM" generate plain.isa | cksum)" = '3183939365 5068'
+"$PROGRAM" generate plain.isa > plain.h
+sed -e 's/^\(#define ISA_DECODER_H\) .*/\1/' -e '/^#elif /d' -e '/^#error /d' plain.h > old.h
+test "$(cksum < old.h)" = '3183939365 5068'

@@ -90,6 +90,10 @@ expect_stops(generate(DSP), generate(CPU))
 expect_stops(generate(CPU, "cpu"), generate(DSP, "CPU"))
 expect_compiles(generate(CPU), generate(CPU), ["isa"])
 expect_compiles(generate(CPU, "cpu"), generate(DSP, "dsp"), ["cpu", "dsp"])
+
+# A header from before the guard had a value doesn't hide a newer one.
+expect_stops("#ifndef ISA_DECODER_H\n#define ISA_DECODER_H\n#endif\n", generate(DSP))
+
 check_macros_are_refused_as_fields()
 for seed in range(100):
     check_drawn_pair(seed)
