@@ -72,6 +72,32 @@ test "a file that can't be read, or a wrong command, exits with 2" with scenario
   })
 }
 
+fn not_text(line: Int) -> CommandResult {
+  CommandResult { exit_code: 2, stderr: "decodegen: \"cpu.isa\": line {line} isn't UTF-8 text\n" }
+}
+
+test "a byte that isn't UTF-8 is reported with its line, and nothing else is" with scenarios {
+  (before, bad, after, line) = each(
+    ("nop 0000\n\n# caf", u8(0xE9), "\n", 3),
+    ("", u8(0xFF), "", 1),
+    ("# café\r\n# a\rb\u{2028}\n\n", u8(0x80), "\n\n", 4),
+    ("\n# cut short by the line's end: ", u8(0xC3), "\n\n", 2),
+    ("\n# cut short by the file's end: ", u8(0xF0), "", 2),
+    ("\n".repeat(1233)[..], u8(0xE9), "", 1234),
+  )
+  with_patterns("", () => {
+    write_file("cpu.isa", concat([before, [bad], after]))
+    expect run_command("{each("check", "generate", "unused")} cpu.isa") == not_text(line)
+  })
+}
+
+test "a comment may have any letter in UTF-8" with scenarios {
+  with_patterns("shl 0 count:4 rd:11 return count+1 if count != 1  # café\nother 1 x:15\n", () => {
+    stdout = "0000 0--- ---- ----  # 2,048 words\n# unused: 2,048 of 65,536 words\n"
+    expect run_command("unused cpu.isa") == CommandResult { stdout }
+  })
+}
+
 test "generate prints the header, or saves it" with scenarios {
   with_patterns(two_patterns, () => {
     printed = run_command("generate cpu.isa --prefix cpu")
