@@ -91,6 +91,31 @@ test "a byte that isn't UTF-8 is reported with its line, and nothing else is" wi
   })
 }
 
+// Bytes that are drawn one by one seldom make a long character, or more than one line.
+type Piece = line_end | whole(Char) | cut_short(Char) | byte(u8)
+
+fn Piece.bytes(self) -> List<u8> {
+  match self {
+    :line_end => ['\n']
+    :whole(letter) => "{letter}".into_bytes()
+    :cut_short(letter) => copy "{letter}".bytes[..letter.utf8_size() - 1]
+    :byte(byte) => [byte]
+  }
+}
+
+test "the line that's named is the first that isn't text by itself" (pieces: List<Piece>)
+    with scenarios {
+  contents = pieces.flat_map(piece => piece.bytes())
+  with_patterns("", () => {
+    write_file("cpu.isa", contents)
+    ended = run_command("check cpu.isa")
+    match contents.split('\n').list().find_where(line => line.utf8() is none) {
+      some(at) => expect ended == not_text(at + 1)
+      none => expect ended.exit_code is 0 | 1
+    }
+  })
+}
+
 test "a comment may have any letter in UTF-8" with scenarios {
   with_patterns("shl 0 count:4 rd:11 return count+1 if count != 1  # café\nother 1 x:15\n", () => {
     stdout = "0000 0--- ---- ----  # 2,048 words\n# unused: 2,048 of 65,536 words\n"
