@@ -40,6 +40,12 @@ patterns may share a word only if one lies strictly inside the other. Adding
 
     cpu.isa:5: error: 'discard' overlaps 'move' on line 2, and neither lies inside the other: both match 0x1000 (0001 0000 0000 0000)
 
+The file has to be UTF-8 text, even in its comments. If it isn't, the exit code is 2, and only the
+first line with a bad byte is reported. Each LF ends a line, and a character that's cut short belongs
+to the line that it starts on.
+
+    decodegen: "cpu.isa": line 3 isn't UTF-8 text
+
 ### Adjustments
 A field often stores a number that's off by a constant. Straight after the bits and any `signed`
 list, a line may have `return` and one or more adjustments:
@@ -117,9 +123,8 @@ The include guard does this by holding a 64-bit hash of the header's C, so there
   both spell `CPU_OP_ILLEGAL`. Avoid a prefix that's another's followed by `_op`.
 
 ## How sure it is
-**Proved,** for every pattern file. It has to be UTF-8 text, even in its comments, or it can't be
-read at all. The proofs cover the decoder as decodegen works it out, and stop before it's printed as
-C.
+**Proved,** for every pattern file that's UTF-8 text. The proofs cover the decoder as decodegen works
+it out, and stop before it's printed as C.
 - **Reading.** Each line that isn't blank or a comment gives one pattern or one error. The pattern
   has the name, fixed bits, fields, signs, adjustments and conditions that you wrote. No bit of the
   word is used twice, and no bit of a field's value is given twice.
@@ -169,6 +174,7 @@ text. It's proved that they miss no word and always pass, so no file makes decod
   include guard.
 - Which error a line gets, and how errors and warnings are printed: their file, line number and
   wording, and the example word's hex. Also the counts that `unused` and `check` print.
+- Which line is named in a file that isn't UTF-8.
 - The command line, that the finished text is what's printed or saved, and that a failed run leaves
   the old header in place. Also that `-o` does replace an old header or an empty file, and what it
   prints when it refuses another.

@@ -10,6 +10,7 @@ import ./parser
 import ./pattern { Mistake, Pattern, Rejected }
 import ./report
 import ./unused
+import ./utf8 { NotText }
 
 // Turns a file of sixteen-bit instruction patterns into a decoder.
 data Options { command: Command }
@@ -130,7 +131,7 @@ fn run(command: Command) {
 
   // The header, the summary and the gaps are for the patterns that were read from the file.
   claim before parser.parse(text) {
-    last io.read_text(command.patterns_file().path(), _) returned contents and contents == text
+    last io.read(command.patterns_file().path(), _) returned contents and contents == text.bytes
   }
 
   claim before c_header.render(checked, _) {
@@ -159,7 +160,7 @@ fn run(command: Command) {
   claim never uses files except [files.read, io.save_or_print]
 
   file = command.patterns_file()
-  set = InstructionSet(parser.parse(io.read_text(file.path())))
+  set = InstructionSet(parser.parse(utf8.text_of(io.read(file.path()))))
   match command {
     :generate(_, output) => {
       out = output.out?.path()
@@ -193,6 +194,10 @@ fn main() -> u8 {
       FailedCheck(failed) => {
         io.print_error("decodegen: bug: the result for {show_word(failed.word)} failed its check")
         return exit_failed_check
+      }
+      NotText(bad) => {
+        name = quoted_line(file.path().display())
+        return io.report(exit_cannot_run, "decodegen: {name}: line {bad.line} isn't UTF-8 text")
       }
       OutputIsInput(_) => {
         return io.report(exit_cannot_run, "decodegen: --out would overwrite the patterns")
