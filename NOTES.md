@@ -1,10 +1,7 @@
 # Notes
 
 ## Open questions
-- Should a condition on an adjusted field see the number added? The ticket that brought `return`
-  doesn't mention conditions. It adds the number after the word is identified, which suggests not,
-  but then `return rd+8 if rd != 8` would give back an `rd` of 8, against rule 8. So a condition
-  sees the adjusted value, and after `return rd+8`, `if rd != 0` is refused as always true.
+None.
 
 ## Rules that must always hold
 A pattern matches a word when its fixed bits match and all its conditions hold. One lies strictly
