@@ -170,8 +170,8 @@ text. It's proved that they miss no word and always pass, so no file makes decod
   there's a C compiler, test/two_headers.py tries random pairs that differ by one thing at most.
 - Which field names are refused because C reserves them.
 - That no pattern's conditions are printed in more than one `if`.
-- That a file with no adjustments gives the output that it did before there were any, but for the
-  include guard.
+- That the same patterns and prefix give the same bytes. test/run.sh compares three headers with
+  those in test/headers/.
 - Which error a line gets, and how errors and warnings are printed: their file, line number and
   wording, and the example word's hex. Also the counts that `unused` and `check` print.
 - Which line is named in a file that isn't UTF-8.

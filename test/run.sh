@@ -12,10 +12,19 @@ code=0
 test "$code" = 1
 grep -q '^bad.isa:1: error: ' err
 
-# A file with no adjustments gets the very header that it did before there were any, once its
-# include guard is put back as it was then.
-cat "$(dirname "$0")/../examples/pixie.isa" > plain.isa
-echo 'far 1101 x[31:26] y[31:26] signed y if x > y' >> plain.isa
-"$PROGRAM" generate plain.isa > plain.h
-sed -e 's/^\(#define ISA_DECODER_H\) .*/\1/' -e '/^#elif /d' -e '/^#error /d' plain.h > old.h
-test "$(cksum < old.h)" = '3183939365 5068'
+# These headers are pinned byte for byte, since the include guard's value is a hash of their text.
+# After any change to it, a header would no longer compile beside a copy that a user already has.
+here=$(dirname "$0")
+expect_header() {
+  pinned="$here/headers/$1"
+  shift
+  "$PROGRAM" generate "$@" > generated.h
+  diff -u "$pinned" generated.h
+}
+
+expect_header no_conditions.h "$here/headers/no_conditions.isa" --prefix Cpu
+expect_header conditions.h "$here/headers/conditions.isa"
+
+cat "$here/../examples/pixie.isa" > pixie_with_far.isa
+echo 'far 1101 x[31:26] y[31:26] signed y if x > y' >> pixie_with_far.isa
+expect_header pixie_with_far.h pixie_with_far.isa
