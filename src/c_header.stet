@@ -1,5 +1,8 @@
 // Writes a checked decoder as one header, for C99 or C++. Every shift, mask and key is printed just
 // as it was checked, so don't compute any here.
+//
+// The include guard's value is a hash of the C, so even its order and spacing matter. After any
+// change to them, a header would no longer compile beside a copy that a user already has.
 import codec
 import sha256
 import ./decoder { Decoder }
@@ -27,7 +30,8 @@ pub fn render(decoder: Decoder, prefix: Str) -> Text {
   writer.write_struct()
   writer.write_names()
 
-  // A condition may need a field's sign. A file without conditions keeps its old C exactly.
+  // C needs sign_extend before its first use, so it goes just above the first function that may
+  // call it: identify if there are conditions, which may test a signed field, and otherwise decode.
   has_conditions = decoder.patterns.any(each => not each.conditions.is_empty())
   if has_conditions { writer.write_sign_extend() }
   writer.write_identify()
@@ -39,8 +43,8 @@ pub fn render(decoder: Decoder, prefix: Str) -> Text {
 
 // The guard's value is a hash of all that it guards, so a second header can tell whether it's a
 // copy of the first. That has 64 bits, which any preprocessor can compare. A second macro could
-// clash with a field's name or with another prefix. `+ 0` is for a guard with no value, as older
-// headers have.
+// clash with a field's name or with another prefix. `+ 0` keeps the comparison valid if the guard
+// is already defined with no value, so that the user still gets the #error.
 fn with_include_guard(body: Str, prefix: Str) -> Text {
   guard = "{prefix.upper_ascii()}_DECODER_H"
   hash = "0x{codec.hex(sha256.sha256(body)[..8]).upper_ascii()}"
@@ -81,7 +85,7 @@ proof fn wide_member_holds(field: Field) { claim MemberType.wide.holds(field) }
 fn needs_wide_member(field: Field) -> Bool {
   claim result or MemberType.narrow.holds(field)
 
-  // A file without adjustments keeps the types that it had.
+  // Without an adjustment, only bit 31 of an unsigned field is too much for an int32_t.
   claim if field.adjustment == 0 { result == (not field.is_signed and field.top_bit() == 31) }
 
   proof value_is_in_range(field, 0xFFFF)
