@@ -1,4 +1,6 @@
-// The command line. This is the only module that reads, writes or prints.
+// The command line. With its part, this is the only module that reads, writes or prints.
+part saving
+
 import cli
 import file_details
 import io
@@ -30,41 +32,15 @@ type Prefix = Text where parser.is_name(it), "has to be a letter, and then lette
 Options is cli.Cli { command as "COMMAND" }
 Output is cli.Cli { out as "-o --out FILE", prefix as "--prefix NAME" }
 
-type OutputIsInput {}
-type OutputIsNotHeader {}
-
 const exit_rejected: u8 = 1
 const exit_cannot_run: u8 = 2
 const exit_failed_check: u8 = 3
 
-// These are written to and never replaced, even if the shell has sent them to a regular file.
-const standard_streams: List<Str> = [
-  "/dev/stdout", "/dev/fd/1", "/proc/self/fd/1", "/dev/stderr", "/dev/fd/2", "/proc/self/fd/2",
-]
-
-spec fn may_be_lost(contents: [u8]) -> Bool {
-  contents.is_empty() or contents.starts_with("/* Generated by decodegen.")
-}
-
-// Nothing that was written by hand is replaced. Wherever the program saves, it has found that the
-// path is a standard stream or a link to one, that no regular file is there, or what the file
-// holds.
-claim before io.save_or_print(out, _) {
-  if out is some(path) {
-    standard_streams.has(path.display())
-      or (any file_details.link_target(link) returned target {
-        link == path and standard_streams.any(name => name.bytes == target)
-      })
-      or (last io.stat(path) returned found and found?.kind != :file)
-      or every contents: List<u8> {
-        if io.holds(path.display(), contents) { may_be_lost(contents) }
-      }
-  }
-}
-
-// No write can come between that look and the save.
-claim before io.save_or_print(_, _) { io.save_or_print never called }
+// The program's only write to a file is one save, which write_header makes. So its claims hold of
+// every save, and no write can come between its look at the old file and that save.
 claim never uses files except [files.read, io.save_or_print]
+claim never uses io.save_or_print except [write_header]
+claim before io.save_or_print(_, _) { io.save_or_print never called }
 
 fn Command.patterns_file(self) -> cli.File {
   match self {
@@ -101,23 +77,6 @@ fn print_mistakes(file: cli.File, mistakes: [Mistake]) {
   for mistake in mistakes { io.print_error(error_line(file, mistake)) }
 }
 
-fn is_standard_stream(path: Path) -> Bool {
-  if standard_streams.has(path.display()) { return true }
-
-  // If it's no link, or one that can't be read, it gets the same look as any other file.
-  target = file_details.link_target(path) catch _ { return false }
-  standard_streams.any(name => name.bytes == target)
-}
-
-// Fails unless a save would replace nothing, an empty file or a header.
-fn check_replaceable(path: Path) {
-  if is_standard_stream(path) or io.stat(path)?.kind != :file { return }
-
-  var start = List.filled(c_header.signature.size, u8(0))
-  size = io.open(path).read_at(0, edit start)
-  if size > 0 and start[..size] != c_header.signature.bytes { fail OutputIsNotHeader {} }
-}
-
 fn run(command: Command) {
   claim never fails FailedCheck
 
@@ -151,26 +110,14 @@ fn run(command: Command) {
 
   // A decoder is written only after the check of every word has passed, and not over the patterns.
   claim before io.save_or_print(_, _) { decoder.generate returned _ }
-  claim before io.save_or_print(out, _) {
-    if out is some(path) {
-      io.is_same_file(path, command.patterns_file().path()) returned false
-    }
-  }
-
-  claim never uses files except [files.read, io.save_or_print]
+  claim before write_header(_, patterns, _) { patterns == command.patterns_file().path() }
 
   file = command.patterns_file()
   set = InstructionSet(parser.parse(utf8.text_of(io.read(file.path()))))
   match command {
-    :generate(_, output) => {
-      out = output.out?.path()
-      if out is some(path) and io.is_same_file(path, file.path()) { fail OutputIsInput {} }
-      header = c_header.render(generate_and_warn(set, file), output.prefix)
-
-      // This comes last, since the file may have changed while the header was being made.
-      if out is some(path) { check_replaceable(path) }
-      io.save_or_print(out, add => add(header))
-    }
+    :generate(_, output) => write_header(output.out?.path(), file.path(), () => {
+      c_header.render(generate_and_warn(set, file), output.prefix)
+    })
     :unused(_) => io.write_stdout(report.gap_list(unused.find_gaps(set)))
     :check(_) =>
       io.write_stdout(report.summary(generate_and_warn(set, file), unused.find_gaps(set)))
@@ -199,14 +146,8 @@ fn main() -> u8 {
         name = quoted_line(file.path().display())
         return io.report(exit_cannot_run, "decodegen: {name}: line {bad.line} isn't UTF-8 text")
       }
-      OutputIsInput(_) => {
-        return io.report(exit_cannot_run, "decodegen: --out would overwrite the patterns")
-      }
-      OutputIsNotHeader(_) => {
-        return io.report(
-          exit_cannot_run,
-          "decodegen: --out would overwrite a file that decodegen didn't write",
-        )
+      Overwrite(refused) => {
+        return io.report(exit_cannot_run, "decodegen: --out would overwrite {refused.what}")
       }
       io.Error(e) => return io.report(exit_cannot_run, "decodegen: {e}")
     }
