@@ -4,12 +4,13 @@ part saving
 import cli
 import file_details
 import io
+import system
 import ./c_header
 import ./decoder { Decoder, FailedCheck }
 import ./encoding { show_word }
 import ./instruction_set { InstructionSet }
 import ./parser
-import ./pattern { Mistake, Pattern, Rejected }
+import ./pattern { Mistake, Rejected }
 import ./report
 import ./unused
 import ./utf8 { NotText }
@@ -48,33 +49,33 @@ fn Command.patterns_file(self) -> cli.File {
   }
 }
 
-fn warning(file: cli.File, hidden: Pattern) -> Text {
-  message = "no word decodes to '{hidden.name}', because its special cases cover it"
-  "{file.text()}:{hidden.line}: warning: {message}"
-}
-
 fn generate_and_warn(set: InstructionSet, file: cli.File) -> Decoder {
   claim if succeeds { result.patterns == set.patterns }
   claim if succeeds {
     hidden = result.hidden_patterns()
-    io.print_error.calls.size == hidden.size
-      and every each in hidden { io.print_error(warning(file, each)) called }
+    io.print_error.calls.size == hidden.size and every each in hidden {
+      io.print_error(report.warning_line(file.text(), each)) called
+    }
   }
 
   checked = decoder.generate(set)
-  for hidden in checked.hidden_patterns() { io.print_error(warning(file, hidden)) }
-  checked
-}
+  for hidden in checked.hidden_patterns() {
+    io.print_error(report.warning_line(file.text(), hidden))
+  }
 
-fn error_line(file: cli.File, mistake: Mistake) -> Text {
-  "{file.text()}:{mistake.line}: error: {mistake.message}"
+  checked
 }
 
 fn print_mistakes(file: cli.File, mistakes: [Mistake]) {
   claim io.print_error.calls.size == mistakes.size
-  claim every each in mistakes { io.print_error(error_line(file, each)) called }
+  claim every each in mistakes { io.print_error(report.error_line(file.text(), each)) called }
 
-  for mistake in mistakes { io.print_error(error_line(file, mistake)) }
+  for mistake in mistakes { io.print_error(report.error_line(file.text(), mistake)) }
+}
+
+// Says in one line why the command stopped, and returns the exit code.
+fn print_failure(exit_code: u8, reason: LogLine) -> u8 {
+  io.report(exit_code, "decodegen: {reason}")
 }
 
 fn run(command: Command) {
@@ -133,23 +134,21 @@ fn main() -> u8 {
   options = cli.read<Options>("decodegen") catch e { return cli.report(e) }
   file = options.command.patterns_file()
   run(options.command) catch failure {
-    match failure {
+    return match failure {
       Rejected(rejected) => {
         print_mistakes(file, rejected.mistakes)
-        return exit_rejected
+        exit_rejected
       }
       FailedCheck(failed) => {
-        io.print_error("decodegen: bug: the result for {show_word(failed.word)} failed its check")
-        return exit_failed_check
+        word = system.unquoted_line(show_word(failed.word))
+        print_failure(exit_failed_check, "bug: the result for {word} failed its check")
       }
       NotText(bad) => {
         name = quoted_line(file.path().display())
-        return io.report(exit_cannot_run, "decodegen: {name}: line {bad.line} isn't UTF-8 text")
+        print_failure(exit_cannot_run, "{name}: line {bad.line} isn't UTF-8 text")
       }
-      Overwrite(refused) => {
-        return io.report(exit_cannot_run, "decodegen: --out would overwrite {refused.what}")
-      }
-      io.Error(e) => return io.report(exit_cannot_run, "decodegen: {e}")
+      Overwrite(refused) => print_failure(exit_cannot_run, "--out would overwrite {refused.what}")
+      io.Error(e) => print_failure(exit_cannot_run, "{e}")
     }
   }
 

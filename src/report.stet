@@ -1,6 +1,16 @@
 // The text that the commands print for a person to read.
 import ./decoder { Decoder }
 import ./encoding { Encoding, word_count }
+import ./pattern { Mistake, Pattern }
+
+pub fn error_line(file: Str, mistake: Mistake) -> Text {
+  "{file}:{mistake.line}: error: {mistake.message}"
+}
+
+pub fn warning_line(file: Str, hidden: Pattern) -> Text {
+  message = "no word decodes to '{hidden.name}', because its special cases cover it"
+  "{file}:{hidden.line}: warning: {message}"
+}
 
 pub fn summary(checked: Decoder, gaps: [Encoding]) -> Text {
   patterns = checked.patterns.size.with_noun("pattern", "patterns")
