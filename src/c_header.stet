@@ -8,8 +8,8 @@ import sha256
 import ./decoder { Decoder }
 import ./extractor { Extractor, Shift }
 import ./field { Adjustment, Field, value_is_in_range }
-import ./field_test { FieldTest }
 import ./pattern { Pattern }
+import ./predicate { Predicate }
 import ./switch_tree { Node, Switch }
 
 // Every header begins with this, and always will, since it's how `-o` knows one.
@@ -178,7 +178,7 @@ fn Writer.write_node(edit self, depth: Int, node: Node, no_match: NoMatch) {
     :switch(switch) => @write_switch(depth, switch, no_match)
     :guarded(guards, otherwise) => {
       for guard in guards {
-        tests = guard.tests.map(each => @comparison(each)).join(" && ")
+        tests = guard.predicates.map(each => @comparison(each)).join(" && ")
         @line(depth, "if ({tests}) {@return_statement(guard.pattern)}")
       }
 
@@ -215,13 +215,13 @@ fn Writer.write_case(edit self, depth: Int, label: Str, body: Node, no_match: No
 
 // Both sides have signed types, so C compares them as whole numbers. That's why a number is printed
 // in decimal: one in hex can be unsigned.
-fn Writer.comparison(self, tested: FieldTest) -> Text {
-  right = match tested.right {
+fn Writer.comparison(self, predicate: Predicate) -> Text {
+  right = match predicate.right {
     :number(number) => "{number}"
     :field(extractor) => @operand(extractor)
   }
 
-  "{@operand(tested.left)} {tested.comparison.symbol} {right}"
+  "{@operand(predicate.left)} {predicate.comparison.symbol} {right}"
 }
 
 // In C, & and | bind less tightly than a comparison.

@@ -2,10 +2,10 @@
 part proofs/switch_tree
 
 import ./encoding { Encoding, WordBit, busiest_bit, word_size }
-import ./field_test { FieldTest }
 import ./instruction_set {
   InstructionSet, is_right_answer, lies_strictly_inside, ranks_follow_nesting,
 }
+import ./predicate { Predicate }
 
 // An answer is the index of a pattern, or none for an illegal word.
 pub type Node =
@@ -14,9 +14,9 @@ pub type Node =
   | guarded(List<Guard>, otherwise: Size?)  // The first guard that passes gives the answer.
   | in_turn(Node, Node)  // The second answers for the words that the first has no pattern for.
 
-pub data Guard { pattern: Size, tests: List<FieldTest> }
+pub data Guard { pattern: Size, predicates: List<Predicate> }
 
-fn Guard.passes(self, word: u16) -> Bool { @tests.all(each => each.passes(word)) }
+fn Guard.passes(self, word: u16) -> Bool { @predicates.all(each => each.passes(word)) }
 
 // Switches on `(word >> shift) & mask`.
 pub type Switch {
@@ -82,10 +82,10 @@ pub fn Node.depth(self) -> Int {
   1 + deepest
 }
 
-// A pattern that agrees with all the bits that have been tested so far. Its encoding is the hull of
-// its words, so the switches also test any bits that its conditions fix. If that settles them, it
-// has no tests.
-data Candidate { index: Size, encoding: Encoding, rank: Size, tests: List<FieldTest> }
+// A pattern that agrees with all the bits that have been tested so far. The switches go by the hull
+// of its words, so they also test any bits that its conditions fix. If that settles the conditions,
+// it has no predicates.
+data Candidate { index: Size, hull: Encoding, rank: Size, predicates: List<Predicate> }
 
 fn Candidate.new(set: InstructionSet, index: Size) -> Candidate {
   require index < set.patterns.size and index < set.words.size
@@ -93,13 +93,13 @@ fn Candidate.new(set: InstructionSet, index: Size) -> Candidate {
 
   words = set.words[index]
   conditions = set.patterns[index].conditions
-  tests: List<FieldTest> = if words.has_holes() {
-    conditions.map(each => FieldTest(each))
+  predicates: List<Predicate> = if words.has_holes() {
+    conditions.map(each => Predicate(each))
   } else {
     []
   }
 
-  Candidate { index, encoding: words.hull, rank: words.rank, tests }
+  Candidate { index, hull: words.hull, rank: words.rank, predicates }
 }
 
 pub fn build(set: InstructionSet) -> Node {
@@ -130,12 +130,12 @@ fn build_node(candidates: [Candidate], untested: u16) -> Node {
   shift = group.trailing_zeros()
   proof shift_loses_nothing(group)
 
-  indifferent = candidates.filter(each => each.encoding.mask & group == 0)
+  indifferent = candidates.filter(each => each.hull.mask & group == 0)
 
   // Copying these into every case would repeat conditions, so they come once, after the switch.
   // That's late enough, since none can lie inside a pattern whose hull fixes more than its own.
-  if not indifferent.is_empty() and candidates.any(each => not each.tests.is_empty()) {
-    others = candidates.filter(each => each.encoding.mask & group != 0)
+  if not indifferent.is_empty() and candidates.any(each => not each.predicates.is_empty()) {
+    others = candidates.filter(each => each.hull.mask & group != 0)
     first = build_node(others, untested)
     second = build_node(indifferent, remaining)
     prove every word: u16 {
@@ -208,7 +208,7 @@ fn build_node(candidates: [Candidate], untested: u16) -> Node {
 }
 
 spec fn Candidate.needs_case(self, group: u16, bits: u16) -> Bool {
-  @encoding.mask & group != 0 and bits & ~group == 0 and @encoding.agrees(bits, group)
+  @hull.mask & group != 0 and bits & ~group == 0 and @hull.agrees(bits, group)
 }
 
 spec fn is_filed(by_bits: Map<u16, List<Candidate>>, bits: u16, candidate: Candidate) -> Bool {
@@ -234,9 +234,9 @@ fn split_by(group: u16, candidates: [Candidate]) -> Map<u16, List<Candidate>> {
       }
     }
 
-    if candidate.encoding.mask & group == 0 { continue }
+    if candidate.hull.mask & group == 0 { continue }
     spec before = by_bits
-    settings = candidate.encoding.settings_of(group)
+    settings = candidate.hull.settings_of(group)
     for filed, bits in settings {
       invariant every key, _ in by_bits { key & ~group == 0 }
       invariant every key: u16 {
@@ -258,15 +258,15 @@ fn split_by(group: u16, candidates: [Candidate]) -> Map<u16, List<Candidate>> {
 fn choose_group(candidates: [Candidate], untested: u16) -> u16? {
   claim if result is some(chosen) { chosen != 0 and chosen & ~untested == 0 }
   claim if result is none {
-    every each in candidates { each.encoding.mask & untested == 0 }
+    every each in candidates { each.hull.mask & untested == 0 }
   }
 
   claim terminates
 
-  encodings = candidates.map(each => each.encoding)
-  busiest = try busiest_bit(encodings, untested)
+  hulls = candidates.map(each => each.hull)
+  busiest = try busiest_bit(hulls, untested)
   var group = untested
-  for each in encodings {
+  for each in hulls {
     invariant (group >> busiest) & 1 == 1 and group & ~untested == 0
 
     group &= if each.fixes(busiest) { each.mask } else { ~each.mask }
@@ -290,20 +290,18 @@ fn neighbor_to_add(group: u16, candidates: [Candidate], untested: u16) -> WordBi
     if (neighbors >> bit) & 1 == 0 { continue }
 
     // Such a candidate would need a case for every setting of the group.
-    if candidates.any(each => each.encoding.mask & group == 0 and each.encoding.fixes(bit)) {
-      continue
-    }
+    if candidates.any(each => each.hull.mask & group == 0 and each.hull.fixes(bit)) { continue }
 
     // And such a one would have its conditions repeated.
     if candidates.any(
-      each => each.encoding.mask & group != 0
-        and not each.encoding.fixes(bit)
-        and not each.tests.is_empty()
+      each => each.hull.mask & group != 0
+        and not each.hull.fixes(bit)
+        and not each.predicates.is_empty()
     ) {
       continue
     }
 
-    testing = cases.count((_, keyed) => keyed.all(each => each.encoding.fixes(bit)))
+    testing = cases.count((_, keyed) => keyed.all(each => each.hull.fixes(bit)))
     if 4 * testing >= 3 * cases.size { return bit }
   }
 
@@ -315,8 +313,8 @@ fn build_leaf(candidates: [Candidate]) -> Node {
   claim every word: u16 { is_best(candidates, 0, word, result.answer_for(word)) }
 
   ranked = candidates.sorted_by(each => -each.rank)
-  tested = ranked.find_where(each => each.tests.is_empty()) else ranked.size
-  guards = ranked[..tested].map(each => Guard { pattern: each.index, tests: each.tests })
+  tested = ranked.find_where(each => each.predicates.is_empty()) else ranked.size
+  guards = ranked[..tested].map(each => Guard { pattern: each.index, predicates: each.predicates })
   otherwise = ranked.get(tested)?.index
   spec tried = guards
   leaf: Node = if guards.is_empty() { :answer(otherwise) } else { :guarded(guards, otherwise) }

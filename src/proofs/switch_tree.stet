@@ -4,15 +4,15 @@ part of switch_tree
 spec fn Candidate.matches(self, word: u16) -> Bool {
   opaque
 
-  claim if result { @encoding.matches(word) }
+  claim if result { @hull.matches(word) }
 
-  @encoding.matches(word) and every each in @tests { each.passes(word) }
+  @hull.matches(word) and every each in @predicates { each.passes(word) }
 }
 
 spec fn Candidate.stands_for(self, set: InstructionSet, index: Int) -> Bool {
   0 <= index < set.patterns.size
     and @index == index
-    and @encoding == set.words[index].hull
+    and @hull == set.words[index].hull
     and @rank == set.words[index].rank
     and every word: u16 { @matches(word) == set.patterns[index].matches(word) }
 }
@@ -23,7 +23,7 @@ spec fn are_nested(candidates: [Candidate]) -> Bool {
     every outer in candidates {
       every word: u16 {
         if inner.matches(word) and outer.matches(word) and inner.rank > outer.rank {
-          outer.encoding.mask & ~inner.encoding.mask == 0
+          outer.hull.mask & ~inner.hull.mask == 0
         }
       }
     }
@@ -32,7 +32,7 @@ spec fn are_nested(candidates: [Candidate]) -> Bool {
 
 // The bits that have been tested let this word through to these candidates.
 spec fn reaches(candidates: [Candidate], untested: u16, word: u16) -> Bool {
-  every each in candidates { each.encoding.agrees(word, ~untested) }
+  every each in candidates { each.hull.agrees(word, ~untested) }
 }
 
 // If the word reaches them, the answer is the highest ranked of the candidates that match it.
@@ -74,7 +74,7 @@ proof fn numbered_are_nested(candidates: [Candidate], set: InstructionSet) {
     every b, outer in candidates {
       every word: u16 {
         if inner.matches(word) and outer.matches(word) and inner.rank > outer.rank {
-          outer.encoding.mask & ~inner.encoding.mask == 0
+          outer.hull.mask & ~inner.hull.mask == 0
         }
       }
     }
@@ -85,7 +85,7 @@ proof fn numbered_are_nested(candidates: [Candidate], set: InstructionSet) {
 
 proof fn all_bits_match(candidates: [Candidate], ranked: [Candidate], word: u16) {
   require is_permutation(ranked, candidates), reaches(candidates, 0, word)
-  claim every each in ranked { each.encoding.matches(word) } by { prove candidates.has(each) }
+  claim every each in ranked { each.hull.matches(word) } by { prove candidates.has(each) }
 }
 
 proof fn first_is_best(candidates: [Candidate], ranked: [Candidate], first: Int, word: u16) {
@@ -108,8 +108,8 @@ proof fn in_turn_is_best(
   first: Size?,
   second: Size?,
 ) {
-  spec others = candidates.filter(each => each.encoding.mask & group != 0)
-  spec indifferent = candidates.filter(each => each.encoding.mask & group == 0)
+  spec others = candidates.filter(each => each.hull.mask & group != 0)
+  spec indifferent = candidates.filter(each => each.hull.mask & group == 0)
 
   require are_nested(candidates), is_best(others, untested, word, first)
   require is_best(indifferent, untested & ~group, word, second)
@@ -127,7 +127,7 @@ proof fn in_turn_is_best(
 }
 
 proof fn nothing_left_to_test(candidates: [Candidate], untested: u16, leaf: Node) {
-  require every each in candidates { each.encoding.mask & untested == 0 }
+  require every each in candidates { each.hull.mask & untested == 0 }
   require every word: u16 { is_best(candidates, 0, word, leaf.answer_for(word)) }
   claim every word: u16 { is_best(candidates, untested, word, leaf.answer_for(word)) }
 }
@@ -145,7 +145,7 @@ proof fn narrowed_is_best(
   require every each: Candidate {
     narrowed.has(each)
       == (candidates.has(each)
-        and (each.encoding.mask & group == 0 or each.needs_case(group, word & group)))
+        and (each.hull.mask & group == 0 or each.needs_case(group, word & group)))
   }
 
   claim is_best(candidates, untested, word, answer)
@@ -206,7 +206,7 @@ proof fn new_case_is_right(
 ) {
   require group != 0, group & ~untested == 0, bits & ~group == 0
   require case.key == bits >> group.trailing_zeros()
-  require indifferent == candidates.filter(each => each.encoding.mask & group == 0)
+  require indifferent == candidates.filter(each => each.hull.mask & group == 0)
   require every each: Candidate {
     keyed.has(each) == (candidates.has(each) and each.needs_case(group, bits))
   }

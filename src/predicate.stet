@@ -4,9 +4,9 @@ import ./extractor { Extractor }
 
 pub type Term = number(Int) | field(Extractor)
 
-pub data FieldTest { left: Extractor, comparison: Comparison, right: Term }
+pub data Predicate { left: Extractor, comparison: Comparison, right: Term }
 
-pub fn FieldTest.new(condition: Condition) -> FieldTest {
+pub fn Predicate.new(condition: Condition) -> Predicate {
   claim every word: u16 { result.passes(word) == condition.holds(word) }
 
   right: Term = match condition.right {
@@ -14,10 +14,10 @@ pub fn FieldTest.new(condition: Condition) -> FieldTest {
     :field(field) => :field(Extractor(field))
   }
 
-  FieldTest { left: Extractor(condition.left), comparison: condition.comparison, right }
+  Predicate { left: Extractor(condition.left), comparison: condition.comparison, right }
 }
 
-pub fn FieldTest.passes(self, word: u16) -> Bool {
+pub fn Predicate.passes(self, word: u16) -> Bool {
   right = match @right {
     :number(number) => number
     :field(extractor) => extractor.apply(word)
