@@ -26,11 +26,15 @@ pub type Switch {
   pub readonly otherwise: Node,
 }
   // C doesn't allow two cases with the same key.
-  claim every at in 0..@cases.size {
-    every earlier in 0..at { @cases[earlier].key < @cases[at].key }
-  }
+  claim have_rising_keys(@cases)
 
 pub data Case { key: u16, body: Node }
+
+spec fn have_rising_keys(cases: [Case]) -> Bool {
+  every at in 0..cases.size {
+    every earlier in 0..at { cases[earlier].key < cases[at].key }
+  }
+}
 
 // What the switches mean.
 pub spec fn Node.answer_for(self, word: u16) -> Size? {
@@ -115,9 +119,10 @@ pub fn build(set: InstructionSet) -> Node {
   tree
 }
 
+// Chooses a group of the untested bits, and tells the candidates apart by it.
 fn build_node(candidates: [Candidate], untested: u16) -> Node {
   proved require are_nested(candidates)
-  decreases (untested, candidates.size)
+  decreases (untested, candidates.size, 2)
   claim every word: u16 { is_best(candidates, untested, word, result.answer_for(word)) }
 
   group = choose_group(candidates, untested) else {
@@ -126,36 +131,77 @@ fn build_node(candidates: [Candidate], untested: u16) -> Node {
     return leaf
   }
 
-  remaining = untested & ~group
-  shift = group.trailing_zeros()
-  proof shift_loses_nothing(group)
+  // A switch copies each candidate that ignores the group into every case, which could repeat
+  // conditions.
+  has_conditions = candidates.any(each => not each.predicates.is_empty())
+  if has_conditions and candidates.any(each => each.ignores(group)) {
+    build_in_turn(candidates, untested, group)
+  } else {
+    build_switch(candidates, untested, group)
+  }
+}
 
-  indifferent = candidates.filter(each => each.hull.mask & group == 0)
+fn Candidate.ignores(self, group: u16) -> Bool { @hull.mask & group == 0 }
 
-  // Copying these into every case would repeat conditions, so they come once, after the switch.
-  // That's late enough, since none can lie inside a pattern whose hull fixes more than its own.
-  if not indifferent.is_empty() and candidates.any(each => not each.predicates.is_empty()) {
-    others = candidates.filter(each => each.hull.mask & group != 0)
-    first = build_node(others, untested)
-    second = build_node(indifferent, remaining)
-    prove every word: u16 {
-      is_best(candidates, untested, word, Node.in_turn(first, second).answer_for(word))
-    } by {
-      in_turn_is_best(
-        candidates,
-        untested,
-        group,
-        word,
-        first.answer_for(word),
-        second.answer_for(word),
-      )
-    }
+// The candidates that ignore the group come once, after the others. That's late enough, since none
+// can lie inside a pattern whose hull fixes more than its own.
+fn build_in_turn(candidates: [Candidate], untested: u16, group: u16) -> Node {
+  proved require are_nested(candidates) and is_group(group, untested)
+  proved require candidates.any(each => each.ignores(group))
+  decreases (untested, candidates.size, 1)
+  claim every word: u16 { is_best(candidates, untested, word, result.answer_for(word)) }
 
-    return :in_turn(first, second)
+  first = build_node(candidates.filter(each => not each.ignores(group)), untested)
+  second = build_node(candidates.filter(each => each.ignores(group)), untested & ~group)
+  proof in_turn_is_best(candidates, untested, group, first, second)
+  :in_turn(first, second)
+}
+
+// A word that has no case can only match a candidate that ignores the group, so those make the
+// default.
+fn build_switch(candidates: [Candidate], untested: u16, group: u16) -> Node {
+  proved require are_nested(candidates) and is_group(group, untested)
+  decreases (untested, candidates.size, 1)
+  claim every word: u16 { is_best(candidates, untested, word, result.answer_for(word)) }
+
+  indifferent = candidates.filter(each => each.ignores(group))
+  var cases = build_cases(candidates, indifferent, untested, group)
+  spec all_cases = cases
+
+  // If every key has a case, no word is left for a default, so the last case serves as one.
+  otherwise = if cases.size == 1 << group.count_ones() {
+    last = cases.pop() else panic("a group has at least two keys")
+    proof last_case_is_default(all_cases, candidates, untested, group)
+    last.body
+  } else {
+    default = build_node(indifferent, untested & ~group)
+    proof indifferent_are_default(default, cases, candidates, untested, group)
+    default
   }
 
-  // A candidate that ignores the group goes into every case. That's how a general pattern catches
-  // the words that turn out not to be its special cases.
+  shift = group.trailing_zeros()
+  proof shift_loses_nothing(group)
+  switch = Switch { shift, mask: group >> shift, cases, otherwise }
+  proof switch_is_best(switch, candidates, untested, group)
+  :switch(switch)
+}
+
+// Makes a case for each setting of the group that a candidate asks for. The indifferent ones, which
+// ignore the group, go into every case. That's how a general pattern catches the words that turn
+// out not to be its special cases.
+fn build_cases(
+  candidates: [Candidate],
+  indifferent: [Candidate],
+  untested: u16,
+  group: u16,
+) -> List<Case> {
+  proved require are_nested(candidates) and is_group(group, untested)
+  proved require indifferent == candidates.filter(each => each.ignores(group))
+  decreases (untested, candidates.size, 0)
+  claim every case in result { case.is_right(candidates, untested, group) }
+  claim has_needed_cases(result, candidates, group)
+  claim have_rising_keys(result)
+
   by_bits = split_by(group, candidates)
   var cases = List<Case>()
   for bits, keyed in by_bits {
@@ -164,7 +210,8 @@ fn build_node(candidates: [Candidate], untested: u16) -> Node {
     invariant cases.all_distinct(case => case.key)
     invariant every setting, _ in by_bits { _rest.has(setting) or has_case(cases, group, setting) }
 
-    case = Case { key: bits >> shift, body: build_node(keyed + copy indifferent, remaining) }
+    body = build_node(keyed + copy indifferent, untested & ~group)
+    case = Case { key: bits >> group.trailing_zeros(), body }
     prove every each: Candidate { keyed.has(each) == is_filed(by_bits, bits, each) }
     proof new_case_is_right(case, candidates, untested, group, bits, keyed, indifferent)
     cases.push(case)
@@ -172,43 +219,12 @@ fn build_node(candidates: [Candidate], untested: u16) -> Node {
 
   spec unsorted = cases
   cases.sort_by(case => case.key)
-  spec sorted = cases
-  proof sorting_keeps_cases(unsorted, sorted, candidates, untested, group)
-
-  // If every key has a case, no word is left for a default, so the last case serves as one.
-  otherwise = if cases.size == 1 << group.count_ones() {
-    last = cases.pop() else panic("a group has at least two keys")
-    prove every word: u16 {
-      if not has_case(cases, group, word & group) {
-        is_best(candidates, untested, word, last.body.answer_for(word))
-      }
-    } by {
-      every_key_has_a_case(sorted, group, word)
-    }
-
-    last.body
-  } else {
-    default = build_node(indifferent, remaining)
-    prove every word: u16 {
-      if not has_case(cases, group, word & group) {
-        is_best(candidates, untested, word, default.answer_for(word))
-      }
-    } by {
-      prove not by_bits.has(word & group)
-      prove every each in candidates { not is_filed(by_bits, word & group, each) }
-      narrowed_is_best(candidates, untested, group, indifferent, word, default.answer_for(word))
-    }
-
-    default
-  }
-
-  switch = Switch { shift, mask: group >> shift, cases, otherwise }
-  proof switch_is_best(switch, candidates, untested, group)
-  :switch(switch)
+  proof sorting_keeps_cases(unsorted, cases, candidates, untested, group)
+  cases
 }
 
 spec fn Candidate.needs_case(self, group: u16, bits: u16) -> Bool {
-  @hull.mask & group != 0 and bits & ~group == 0 and @hull.agrees(bits, group)
+  not @ignores(group) and bits & ~group == 0 and @hull.agrees(bits, group)
 }
 
 spec fn is_filed(by_bits: Map<u16, List<Candidate>>, bits: u16, candidate: Candidate) -> Bool {
@@ -234,7 +250,7 @@ fn split_by(group: u16, candidates: [Candidate]) -> Map<u16, List<Candidate>> {
       }
     }
 
-    if candidate.hull.mask & group == 0 { continue }
+    if candidate.ignores(group) { continue }
     spec before = by_bits
     settings = candidate.hull.settings_of(group)
     for filed, bits in settings {
@@ -256,7 +272,7 @@ fn split_by(group: u16, candidates: [Candidate]) -> Map<u16, List<Candidate>> {
 // Chooses the bits to switch on next, or returns none if there's nothing left to test. It starts
 // with the bit that the most candidates fix, together with every other that just the same ones fix.
 fn choose_group(candidates: [Candidate], untested: u16) -> u16? {
-  claim if result is some(chosen) { chosen != 0 and chosen & ~untested == 0 }
+  claim if result is some(chosen) { is_group(chosen, untested) }
   claim if result is none {
     every each in candidates { each.hull.mask & untested == 0 }
   }
@@ -290,11 +306,11 @@ fn neighbor_to_add(group: u16, candidates: [Candidate], untested: u16) -> WordBi
     if (neighbors >> bit) & 1 == 0 { continue }
 
     // Such a candidate would need a case for every setting of the group.
-    if candidates.any(each => each.hull.mask & group == 0 and each.hull.fixes(bit)) { continue }
+    if candidates.any(each => each.ignores(group) and each.hull.fixes(bit)) { continue }
 
     // And such a one would have its conditions repeated.
     if candidates.any(
-      each => each.hull.mask & group != 0
+      each => not each.ignores(group)
         and not each.hull.fixes(bit)
         and not each.predicates.is_empty()
     ) {

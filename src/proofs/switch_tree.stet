@@ -30,6 +30,8 @@ spec fn are_nested(candidates: [Candidate]) -> Bool {
   }
 }
 
+spec fn is_group(group: u16, untested: u16) -> Bool { group != 0 and group & ~untested == 0 }
+
 // The bits that have been tested let this word through to these candidates.
 spec fn reaches(candidates: [Candidate], untested: u16, word: u16) -> Bool {
   every each in candidates { each.hull.agrees(word, ~untested) }
@@ -99,17 +101,47 @@ proof fn first_is_best(candidates: [Candidate], ranked: [Candidate], first: Int,
   claim is_best(candidates, 0, word, ranked.get(first)?.index)
 }
 
-// A candidate that ignores the group can't outrank one that fixes it, on a word that both match.
 proof fn in_turn_is_best(
   candidates: [Candidate],
   untested: u16,
   group: u16,
+  first: Node,
+  second: Node,
+) {
+  spec others = candidates.filter(each => not each.ignores(group))
+  spec indifferent = candidates.filter(each => each.ignores(group))
+
+  require are_nested(candidates)
+  require every word: u16 { is_best(others, untested, word, first.answer_for(word)) }
+  require every word: u16 {
+    is_best(indifferent, untested & ~group, word, second.answer_for(word))
+  }
+
+  claim every word: u16 {
+    is_best(candidates, untested, word, Node.in_turn(first, second).answer_for(word))
+  } by {
+    in_turn_is_best_for(
+      word,
+      candidates,
+      untested,
+      group,
+      first.answer_for(word),
+      second.answer_for(word),
+    )
+  }
+}
+
+// A candidate that ignores the group can't outrank one that fixes it, on a word that both match.
+proof fn in_turn_is_best_for(
   word: u16,
+  candidates: [Candidate],
+  untested: u16,
+  group: u16,
   first: Size?,
   second: Size?,
 ) {
-  spec others = candidates.filter(each => each.hull.mask & group != 0)
-  spec indifferent = candidates.filter(each => each.hull.mask & group == 0)
+  spec others = candidates.filter(each => not each.ignores(group))
+  spec indifferent = candidates.filter(each => each.ignores(group))
 
   require are_nested(candidates), is_best(others, untested, word, first)
   require is_best(indifferent, untested & ~group, word, second)
@@ -144,8 +176,7 @@ proof fn narrowed_is_best(
   require group & ~untested == 0, is_best(narrowed, untested & ~group, word, answer)
   require every each: Candidate {
     narrowed.has(each)
-      == (candidates.has(each)
-        and (each.hull.mask & group == 0 or each.needs_case(group, word & group)))
+      == (candidates.has(each) and (each.ignores(group) or each.needs_case(group, word & group)))
   }
 
   claim is_best(candidates, untested, word, answer)
@@ -172,6 +203,29 @@ spec fn Case.is_right(self, candidates: [Candidate], untested: u16, group: u16) 
 
 spec fn has_case(cases: [Case], group: u16, bits: u16) -> Bool {
   any case in cases { case.bits(group) == bits }
+}
+
+spec fn has_needed_cases(cases: [Case], candidates: [Candidate], group: u16) -> Bool {
+  every bits: u16 {
+    every each in candidates {
+      if each.needs_case(group, bits) { has_case(cases, group, bits) }
+    }
+  }
+}
+
+// It has the best answer for each word that has no case.
+spec fn Node.is_default(
+  self,
+  cases: [Case],
+  candidates: [Candidate],
+  untested: u16,
+  group: u16,
+) -> Bool {
+  every word: u16 {
+    if not has_case(cases, group, word & group) {
+      is_best(candidates, untested, word, @answer_for(word))
+    }
+  }
 }
 
 proof fn shift_loses_nothing(group: u16) {
@@ -206,7 +260,7 @@ proof fn new_case_is_right(
 ) {
   require group != 0, group & ~untested == 0, bits & ~group == 0
   require case.key == bits >> group.trailing_zeros()
-  require indifferent == candidates.filter(each => each.hull.mask & group == 0)
+  require indifferent == candidates.filter(each => each.ignores(group))
   require every each: Candidate {
     keyed.has(each) == (candidates.has(each) and each.needs_case(group, bits))
   }
@@ -251,14 +305,48 @@ proof fn sorting_keeps_cases(
   }
 }
 
+proof fn last_case_is_default(cases: [Case], candidates: [Candidate], untested: u16, group: u16) {
+  require cases.size == 1 << group.count_ones(), have_rising_keys(cases)
+  require every case in cases { case.is_right(candidates, untested, group) }
+
+  spec last = cases[cases.size - 1]
+  spec others = cases[..cases.size - 1]
+  claim last.body.is_default(others, candidates, untested, group)
+
+  prove every word: u16 { has_case(cases, group, word & group) } by {
+    every_key_has_a_case(cases, group, word)
+  }
+}
+
+proof fn indifferent_are_default(
+  default: Node,
+  cases: [Case],
+  candidates: [Candidate],
+  untested: u16,
+  group: u16,
+) {
+  spec indifferent = candidates.filter(each => each.ignores(group))
+
+  require is_group(group, untested), has_needed_cases(cases, candidates, group)
+  require every word: u16 {
+    is_best(indifferent, untested & ~group, word, default.answer_for(word))
+  }
+
+  claim default.is_default(cases, candidates, untested, group)
+
+  prove every word: u16 {
+    if not has_case(cases, group, word & group) {
+      is_best(candidates, untested, word, default.answer_for(word))
+    }
+  } by {
+    narrowed_is_best(candidates, untested, group, indifferent, word, default.answer_for(word))
+  }
+}
+
 proof fn switch_is_best(switch: Switch, candidates: [Candidate], untested: u16, group: u16) {
   require switch.shift == group.trailing_zeros(), switch.mask == group >> switch.shift
   require every case in switch.cases { case.is_right(candidates, untested, group) }
-  require every word: u16 {
-    if not has_case(switch.cases, group, word & group) {
-      is_best(candidates, untested, word, switch.otherwise.answer_for(word))
-    }
-  }
+  require switch.otherwise.is_default(switch.cases, candidates, untested, group)
 
   claim every word: u16 {
     is_best(candidates, untested, word, Node.switch(switch).answer_for(word))
