@@ -7,7 +7,6 @@ import ./instruction_set {
 }
 import ./pattern { Pattern }
 import ./switch_tree { Node }
-import ./word_set
 
 spec fn are_right_fields(fields: [Field], word: u16, extractors: [Extractor]) -> Bool {
   extractors.size == fields.size and every at in 0..fields.size {
@@ -127,11 +126,10 @@ fn check_every_word(
   claim succeeds == every word: u16 { decodes_right(set.patterns, old tree, old extractors, word) }
   claim if succeeds { result.patterns == set.patterns }
 
-  hulls = set.words.map(each => each.hull)  // Packed together, these are quicker to scan.
   for number in 0..word_count {
     word = u16(number)
     answer = tree.identify(word)
-    if not check_answer(set, hulls, word, answer) { fail FailedCheck { word } }
+    if not check_answer(set, word, answer) { fail FailedCheck { word } }
     if answer is some(at) and not check_fields(set.patterns[at].fields, word, extractors[at]) {
       fail FailedCheck { word }
     }
@@ -140,16 +138,17 @@ fn check_every_word(
   Decoder { patterns: set.patterns, tree, extractors }
 }
 
-fn check_answer(set: InstructionSet, hulls: [Encoding], word: u16, answer: Size?) -> Bool {
-  proved require hulls == set.words.map(each => each.hull)
+fn check_answer(set: InstructionSet, word: u16, answer: Size?) -> Bool {
   claim result == is_right_answer(set.patterns, word, answer)
 
-  at = answer else return not word_set.any_has(set.words, hulls, word)
-  chosen = set.words.get(at) else return false
+  at = answer else return not set.words.any_has(word)
+  sets = set.words.sets
+  hulls = set.words.hulls
+  chosen = sets.get(at) else return false
   if not chosen.has(word) { return false }
 
   prove every index, each in set.patterns {
-    each.matches(word) == (hulls[index].matches(word) and set.words[index].has(word))
+    each.matches(word) == (hulls[index].matches(word) and sets[index].has(word))
   }
 
   var from = 0
@@ -162,9 +161,9 @@ fn check_answer(set: InstructionSet, hulls: [Encoding], word: u16, answer: Size?
 
     other = from + offset
     from = other + 1
-    if other != at and set.words[other].has(word) {
+    if other != at and sets[other].has(word) {
       proof ranks_follow_nesting(set, at, other, word)
-      if set.words[other].rank >= chosen.rank { return false }
+      if sets[other].rank >= chosen.rank { return false }
     }
   }
 

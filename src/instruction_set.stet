@@ -1,7 +1,7 @@
 // The rule for overlaps: two patterns may share a word only if one lies strictly inside the other.
 import ./encoding { show_word }
 import ./pattern { Mistake, Pattern, Rejected }
-import ./word_set { WordSet, inner_ranks_higher }
+import ./word_set { WordSet, WordSets, inner_ranks_higher }
 
 spec fn are_disjoint(a: Pattern, b: Pattern) -> Bool {
   every word: u16 { not (a.matches(word) and b.matches(word)) }
@@ -40,35 +40,33 @@ pub spec fn is_right_answer(patterns: [Pattern], word: u16, answer: Size?) -> Bo
   }
 }
 
-pub spec fn are_words_of(words: [WordSet], patterns: [Pattern]) -> Bool {
-  words.size == patterns.size and every at, pattern in patterns { words[at].is_of(pattern) }
-}
-
 // Patterns that follow the rule, so that no word is ambiguous.
-pub type InstructionSet { pub readonly patterns: List<Pattern>, pub readonly words: List<WordSet> }
+pub type InstructionSet { pub readonly patterns: List<Pattern>, pub readonly words: WordSets }
   claim all_coexist(@patterns)
-  claim are_words_of(@words, @patterns)
+  claim @words.are_of(@patterns)
 
 // Of two patterns that share a word, the one with the higher rank is the special case.
 pub proof fn ranks_follow_nesting(set: InstructionSet, a: Int, b: Int, word: u16) {
   require 0 <= a < set.patterns.size, 0 <= b < set.patterns.size, a != b
   require set.patterns[a].matches(word), set.patterns[b].matches(word)
   claim lies_strictly_inside(set.patterns[a], set.patterns[b])
-    == (set.words[a].rank > set.words[b].rank)
-  claim set.words[a].rank != set.words[b].rank
-  claim if set.words[a].rank > set.words[b].rank {
-    set.words[b].hull.mask & ~set.words[a].hull.mask == 0
+    == (set.words.sets[a].rank > set.words.sets[b].rank)
+  claim set.words.sets[a].rank != set.words.sets[b].rank
+  claim if set.words.sets[a].rank > set.words.sets[b].rank {
+    set.words.sets[b].hull.mask & ~set.words.sets[a].hull.mask == 0
   }
 
   prove can_coexist(set.patterns[min(a, b)], set.patterns[max(a, b)])
-  prove set.words[a].is_of(set.patterns[a]) and set.words[b].is_of(set.patterns[b])
-  prove set.words[a].lies_within(set.words[b]) == lies_within(set.patterns[a], set.patterns[b])
-  prove set.words[b].lies_within(set.words[a]) == lies_within(set.patterns[b], set.patterns[a])
+  prove set.words.sets[a].is_of(set.patterns[a]) and set.words.sets[b].is_of(set.patterns[b])
+  prove set.words.sets[a].lies_within(set.words.sets[b])
+    == lies_within(set.patterns[a], set.patterns[b])
+  prove set.words.sets[b].lies_within(set.words.sets[a])
+    == lies_within(set.patterns[b], set.patterns[a])
 
   if lies_strictly_inside(set.patterns[a], set.patterns[b]) {
-    inner_ranks_higher(set.words[a], set.words[b])
+    inner_ranks_higher(set.words.sets[a], set.words.sets[b])
   } else {
-    inner_ranks_higher(set.words[b], set.words[a])
+    inner_ranks_higher(set.words.sets[b], set.words.sets[a])
   }
 }
 
@@ -77,7 +75,7 @@ pub fn InstructionSet.new(patterns: [Pattern]) -> InstructionSet {
   claim succeeds == all_coexist(patterns)
   claim if succeeds { result.patterns == patterns }
   claim if fails Rejected { mistakes } {
-    overlaps = find_overlaps(patterns, words_of(patterns))
+    overlaps = find_overlaps(patterns, WordSets(patterns))
     are_all_the_overlaps(overlaps, patterns)
       and mistakes.size == overlaps.size
       and every at, overlap in overlaps { mistakes[at] == overlap.as_mistake(patterns) }
@@ -86,20 +84,13 @@ pub fn InstructionSet.new(patterns: [Pattern]) -> InstructionSet {
   claim never panics
   claim terminates
 
-  words = words_of(patterns)
+  words = WordSets(patterns)
   overlaps = find_overlaps(patterns, words)
   if not overlaps.is_empty() {
     fail Rejected { mistakes: overlaps.map(overlap => overlap.as_mistake(patterns)) }
   }
 
   InstructionSet { patterns, words }
-}
-
-fn words_of(patterns: [Pattern]) -> List<WordSet> {
-  proved require every each in patterns { each.has_a_word() }
-  claim are_words_of(result, patterns)
-
-  patterns.map(each => WordSet(each))
 }
 
 // Two patterns that break the rule, by their indexes, and a word that both match.
@@ -134,14 +125,13 @@ spec fn are_all_the_overlaps(overlaps: [Overlap], patterns: [Pattern]) -> Bool {
     }
 }
 
-fn find_overlaps(patterns: [Pattern], words: [WordSet]) -> List<Overlap> {
-  proved require are_words_of(words, patterns)
+fn find_overlaps(patterns: [Pattern], words: WordSets) -> List<Overlap> {
+  proved require words.are_of(patterns)
   claim result.is_empty() == all_coexist(patterns)
   claim are_all_the_overlaps(result, patterns)
 
-  hulls = words.map(each => each.hull)  // Packed together, these are quicker to scan.
   var overlaps = List<Overlap>()
-  for later, hull in hulls {
+  for later, hull in words.hulls {
     // Each pattern so far that clashes has its overlap, and they're in order.
     invariant every overlap in overlaps { overlap.later < later }
     invariant every at in 1..overlaps.size { overlaps[at - 1].later < overlaps[at].later }
@@ -152,8 +142,13 @@ fn find_overlaps(patterns: [Pattern], words: [WordSet]) -> List<Overlap> {
     for earlier in 0..later {
       invariant not clashes_with_any(patterns[later], patterns[..earlier])
 
-      if hulls[earlier].shared_word(hull) is none {
-        proof hulls_keep_apart(words[earlier], words[later], patterns[earlier], patterns[later])
+      if words.hulls[earlier].shared_word(hull) is none {
+        proof hulls_keep_apart(
+          words.sets[earlier],
+          words.sets[later],
+          patterns[earlier],
+          patterns[later],
+        )
         continue
       }
 
@@ -170,8 +165,8 @@ proof fn hulls_keep_apart(a_words: WordSet, b_words: WordSet, a: Pattern, b: Pat
   claim can_coexist(a, b)
 }
 
-fn overlap_of(earlier: Size, later: Size, patterns: [Pattern], words: [WordSet]) -> Overlap? {
-  proved require earlier < later < patterns.size and are_words_of(words, patterns)
+fn overlap_of(earlier: Size, later: Size, patterns: [Pattern], words: WordSets) -> Overlap? {
+  proved require earlier < later < patterns.size and words.are_of(patterns)
   claim (result is none) == can_coexist(patterns[earlier], patterns[later])
   claim if result is some(found) {
     found.earlier == earlier
@@ -180,8 +175,8 @@ fn overlap_of(earlier: Size, later: Size, patterns: [Pattern], words: [WordSet])
       and found.is_same_set == lies_within(patterns[earlier], patterns[later])
   }
 
-  a = words[earlier]
-  b = words[later]
+  a = words.sets[earlier]
+  b = words.sets[later]
   prove a.is_of(patterns[earlier]) and b.is_of(patterns[later])
   is_within = a.is_within(b)
   if is_within != b.is_within(a) or not a.meets(b) { return none }

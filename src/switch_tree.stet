@@ -92,10 +92,10 @@ pub fn Node.depth(self) -> Int {
 data Candidate { index: Size, hull: Encoding, rank: Size, predicates: List<Predicate> }
 
 fn Candidate.new(set: InstructionSet, index: Size) -> Candidate {
-  require index < set.patterns.size and index < set.words.size
+  require index < set.patterns.size and index < set.words.sets.size
   claim result.stands_for(set, index)
 
-  words = set.words[index]
+  words = set.words.sets[index]
   conditions = set.patterns[index].conditions
   predicates: List<Predicate> = if words.has_holes() {
     conditions.map(each => Predicate(each))

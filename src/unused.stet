@@ -5,7 +5,6 @@ import ./decoder { FailedCheck }
 import ./encoding { Encoding, WordBit, busiest_bit, any_word, word_count }
 import ./instruction_set { InstructionSet }
 import ./pattern { Pattern }
-import ./word_set
 
 // A word that no pattern matches is in exactly one gap, and any other word is in none.
 spec fn is_listed_right(patterns: [Pattern], gaps: [Encoding], word: u16) -> Bool {
@@ -22,8 +21,7 @@ pub fn find_gaps(set: InstructionSet) -> List<Encoding> {
   claim never panics except ["deep recursion"]
   claim terminates
 
-  hulls = set.words.map(each => each.hull)
-  gaps = gaps_among(word_set.as_encodings(set.words), hulls, 0xFFFF).sorted_by(gap => gap.bits)
+  gaps = gaps_among(set.words.as_encodings(), set.words.hulls, 0xFFFF).sorted_by(gap => gap.bits)
   check_every_word(set, gaps)
   gaps
 }
@@ -96,10 +94,12 @@ fn join_sides(clear: [Encoding], set: [Encoding], bit: WordBit) -> List<Encoding
 fn check_every_word(set: InstructionSet, gaps: [Encoding]) {
   claim succeeds == every word: u16 { is_listed_right(set.patterns, gaps, word) }
 
-  hulls = set.words.map(each => each.hull)
   for number in 0..word_count {
     word = u16(number)
-    expected = if word_set.any_has(set.words, hulls, word) { 0 } else { 1 }
+    expected = if set.words.any_has(word) { 0 } else { 1 }
+
+    // This step spares the proof a long search.
+    prove is_listed_right(set.patterns, gaps, word) == (times_listed(gaps, word) == expected)
     if gaps.count(gap => gap.matches(word)) != expected { fail FailedCheck { word } }
   }
 }

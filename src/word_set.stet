@@ -78,58 +78,6 @@ pub fn WordSet.has(self, word: u16) -> Bool {
   if @members is some(members) { members.has(word) } else { @hull.matches(word) }
 }
 
-pub spec fn is_in_any(sets: [WordSet], word: u16) -> Bool {
-  any each in sets { each.has(word) }
-}
-
-pub spec fn is_matched(encodings: [Encoding], word: u16) -> Bool {
-  any each in encodings { each.matches(word) }
-}
-
-// `hulls` are those of the sets. Packed together, they're quicker to scan.
-pub fn any_has(sets: [WordSet], hulls: [Encoding], word: u16) -> Bool {
-  proved require hulls == sets.map(each => each.hull)
-  claim result == is_in_any(sets, word)
-
-  for at, hull in hulls {
-    if hull.matches(word) and sets[at].has(word) { return true }
-  }
-
-  false
-}
-
-// Returns encodings, which may overlap, that match just the words of these sets. The words of the
-// sets that have holes get one each.
-pub fn as_encodings(sets: [WordSet]) -> List<Encoding> {
-  claim every word: u16 { is_matched(result, word) == is_in_any(sets, word) }
-
-  var encodings = List<Encoding>(), singles = BitSet.new()
-  for done, each in sets {
-    invariant every word: u16 {
-      (singles.has(word) or is_matched(encodings, word)) == is_in_any(sets[..done], word)
-    }
-
-    if each.members is some(members) { singles.add_all(members) } else { encodings.push(each.hull) }
-  }
-
-  encodings + one_each(singles)
-}
-
-fn one_each(words: BitSet) -> List<Encoding> {
-  claim every word: u16 { is_matched(result, word) == words.has(word) }
-
-  var encodings = List<Encoding>()
-  for number in 0..word_count {
-    invariant every word: u16 {
-      is_matched(encodings, word) == (word < number and words.has(word))
-    }
-
-    if words.has(number) { encodings.push(Encoding { mask: 0xFFFF, bits: u16(number) }) }
-  }
-
-  encodings
-}
-
 // Some words of its hull aren't in it, so it can't be told by its bits alone.
 pub fn WordSet.has_holes(self) -> Bool { @members is not none }
 
@@ -171,4 +119,74 @@ pub fn WordSet.lowest_shared(self, other: WordSet) -> u16? {
   shared = in_both_hulls.words().filter(word => @has(word) and other.has(word))
   prove every word: u16 { shared.has(word) == (@has(word) and other.has(word)) }
   shared.min()
+}
+
+// The word sets of a list of patterns, in the same order.
+pub type WordSets {
+  pub readonly sets: List<WordSet>,
+  pub readonly hulls: List<Encoding>,  // Packed together, these are quicker to scan than the sets.
+}
+  claim @hulls == @sets.map(each => each.hull)
+
+pub spec fn WordSets.are_of(self, patterns: [Pattern]) -> Bool {
+  @sets.size == patterns.size and every at, pattern in patterns { @sets[at].is_of(pattern) }
+}
+
+pub fn WordSets.new(patterns: [Pattern]) -> WordSets {
+  proved require every each in patterns { each.has_a_word() }
+  claim result.are_of(patterns)
+
+  sets = patterns.map(each => WordSet(each))
+  hulls = sets.map(each => each.hull)
+  WordSets { sets, hulls }
+}
+
+pub spec fn is_in_any(sets: [WordSet], word: u16) -> Bool {
+  any each in sets { each.has(word) }
+}
+
+pub spec fn is_matched(encodings: [Encoding], word: u16) -> Bool {
+  any each in encodings { each.matches(word) }
+}
+
+pub fn WordSets.any_has(self, word: u16) -> Bool {
+  claim result == is_in_any(@sets, word)
+
+  for at, hull in @hulls {
+    if hull.matches(word) and @sets[at].has(word) { return true }
+  }
+
+  false
+}
+
+// Returns encodings, which may overlap, that match just the words of these sets. The words of the
+// sets that have holes get one each.
+pub fn WordSets.as_encodings(self) -> List<Encoding> {
+  claim every word: u16 { is_matched(result, word) == is_in_any(@sets, word) }
+
+  var encodings = List<Encoding>(), singles = BitSet.new()
+  for done, each in @sets {
+    invariant every word: u16 {
+      (singles.has(word) or is_matched(encodings, word)) == is_in_any(@sets[..done], word)
+    }
+
+    if each.members is some(members) { singles.add_all(members) } else { encodings.push(each.hull) }
+  }
+
+  encodings + one_each(singles)
+}
+
+fn one_each(words: BitSet) -> List<Encoding> {
+  claim every word: u16 { is_matched(result, word) == words.has(word) }
+
+  var encodings = List<Encoding>()
+  for number in 0..word_count {
+    invariant every word: u16 {
+      is_matched(encodings, word) == (word < number and words.has(word))
+    }
+
+    if words.has(number) { encodings.push(Encoding { mask: 0xFFFF, bits: u16(number) }) }
+  }
+
+  encodings
 }

@@ -12,8 +12,8 @@ spec fn Candidate.matches(self, word: u16) -> Bool {
 spec fn Candidate.stands_for(self, set: InstructionSet, index: Int) -> Bool {
   0 <= index < set.patterns.size
     and @index == index
-    and @hull == set.words[index].hull
-    and @rank == set.words[index].rank
+    and @hull == set.words.sets[index].hull
+    and @rank == set.words.sets[index].rank
     and every word: u16 { @matches(word) == set.patterns[index].matches(word) }
 }
 
