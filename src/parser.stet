@@ -127,17 +127,49 @@ fn name_is_taken(later: Pattern, earlier: Pattern) -> Mistake {
   Mistake { line: later.line, message }
 }
 
+// A line is an instruction's name, and then these clauses, in this order:
+//
+//   PART...  [signed FIELD...]  [return ADJUSTMENT...]  [if CONDITION and CONDITION...]
+//
+// Each has the words after its keyword, or is none if the line doesn't have that keyword.
+data Clauses { parts: [Str], signed: [Str]?, adjustments: [Str]?, conditions: [Str]? }
+
+// The clauses are cut off from the last to the first, so a keyword that comes too late is just a
+// wrong word in another's clause.
+fn Clauses.new(words: [Str]) -> Clauses {
+  claim every name: Text { result.line(name) == syntax.line_of(name, words) }
+
+  (before_if, conditions) = cut_at(words, "if")
+  (before_return, adjustments) = cut_at(before_if, "return")
+  (parts, signed) = cut_at(before_return, "signed")
+  Clauses { parts, signed, adjustments, conditions }
+}
+
+fn cut_at(words: [Str], keyword: Str) -> ([Str], [Str]?) {
+  at = words.find(keyword) else return (words, none)
+  (words[..at], words[at + 1..])
+}
+
+spec fn Clauses.layout(self, name: [u8]) -> syntax.Layout {
+  syntax.Layout { name, parts: @parts, signed: @signed, adjustments: @adjustments }
+}
+
+spec fn Clauses.line(self, name: [u8]) -> syntax.Line {
+  syntax.Line { layout: @layout(name), conditions: @conditions }
+}
+
 fn parse_pattern(name: Str, rest: [Str], line: Int) -> Pattern {
   claim succeeds == syntax.line_of(name, rest).is_valid()
   claim if succeeds {
     result.line == line and syntax.line_of(name, rest).describes(result)
   }
 
-  if_at = rest.find("if") else rest.size
-  var pattern = parse_layout(name, rest[..if_at], line)
-  if if_at < rest.size {
-    proof same_names(pattern, syntax.layout_of(name, rest[..if_at]), rest[if_at + 1..])
-    pattern.conditions = parse_conditions(rest[if_at + 1..], pattern.fields)
+  clauses = Clauses(rest)
+  prove clauses.line(name) == syntax.line_of(name, rest)
+  var pattern = parse_layout(name, clauses, line)
+  if clauses.conditions is some(words) {
+    proof same_names(pattern, clauses.layout(name), words)
+    pattern.conditions = parse_conditions(words, pattern.fields)
     prove syntax.line_of(name, rest).describes(pattern)
     check_conditions(pattern)
   } else {
@@ -154,10 +186,11 @@ fn parse_pattern(name: Str, rest: [Str], line: Int) -> Pattern {
   pattern
 }
 
-fn parse_layout(name: Str, parts: [Str], line: Int) -> Pattern {
-  claim succeeds == syntax.layout_of(name, parts).is_valid()
+// Reads all but the conditions.
+fn parse_layout(name: Str, clauses: Clauses, line: Int) -> Pattern {
+  claim succeeds == clauses.layout(name).is_valid()
   claim if succeeds {
-    result.line == line and syntax.layout_of(name, parts).describes(result)
+    result.line == line and clauses.layout(name).describes(result)
   }
 
   claim if succeeds { result.conditions.is_empty() }
@@ -166,9 +199,7 @@ fn parse_layout(name: Str, parts: [Str], line: Int) -> Pattern {
     fail BadLine { message: "a line starts with an instruction's name, but this has '{name}'" }
   }
 
-  return_at = parts.find("return") else parts.size
-  signed_at = parts[..return_at].find("signed") else return_at
-  slots = parse_parts(parts[..signed_at])
+  slots = parse_parts(clauses.parts)
   if slots.size != word_size {
     size = slots.size.with_noun("bit", "bits")
     fail BadLine { message: "'{name}' has {size}, but a word has {word_size}" }
@@ -177,10 +208,10 @@ fn parse_layout(name: Str, parts: [Str], line: Int) -> Pattern {
   var fields = fields_of(slots)
   spec unsigned = fields
   proof fields_have_the_names(unsigned, written(slots))
-  if signed_at < return_at { mark_signed(edit fields, parts[signed_at + 1..return_at]) }
-  if return_at < parts.size {
-    proof same_adjustable_names(fields, syntax.layout_of(name, parts), parts[return_at + 1..])
-    adjust(edit fields, parts[return_at + 1..])
+  if clauses.signed is some(names) { mark_signed(edit fields, names) }
+  if clauses.adjustments is some(words) {
+    proof same_adjustable_names(fields, clauses.layout(name), words)
+    adjust(edit fields, words)
   }
 
   proof signs_change_no_bit(unsigned, fields, written(slots))
