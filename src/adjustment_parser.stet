@@ -40,18 +40,12 @@ fn parse_adjustment(word: Str) -> (Str, Adjustment) {
     message: "expected an adjustment such as rd+8 or exp-0x10, but found '{word}'",
   }
 
-  size = if number.starts_with("0x") {
-    number[2..].parse_digits(16)
-  } else if number.starts_with("0") {
-    none
-  } else {
-    number.parse_digits(10)
-  }
+  size = parse_unsigned(number) catch _ { fail wrong_number(word) }
+  if not (1 <= size <= max_adjustment) { fail wrong_number(word) }
+  (name, if is_added { size } else { -size })
+}
 
-  if size is some(amount) and 1 <= amount <= max_adjustment {
-    return (name, if is_added { amount } else { -amount })
-  }
-
+fn wrong_number(word: Str) -> BadLine {
   rule = "from 1 to {max_adjustment}, in decimal with no leading 0 or in hex after 0x"
-  fail BadLine { message: "'{word}' needs a number {rule}" }
+  BadLine { message: "'{word}' needs a number {rule}" }
 }

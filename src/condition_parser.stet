@@ -37,19 +37,15 @@ fn parse_operand(word: Str, fields: [Field]) -> Operand {
 
   if fields.first_where(known => known.name == word) is some(field) { return :field(field) }
 
-  unsigned = word.trim_prefix("-")
-  is_hex = unsigned.starts_with("0x")
-  (digits, radix) = if is_hex { (unsigned[2..], 16) } else { (unsigned, 10) }
-  if digits.is_empty() or digits.bytes.any(c => c.to_digit(radix) is none) {
-    fail BadLine { message: "expected a number or one of the line's fields, but found '{word}'" }
+  size = parse_unsigned(word.trim_prefix("-")) catch bad {
+    message = match bad {
+      :not_digits => "expected a number or one of the line's fields, but found '{word}'"
+      :leading_zero => "'{word}' looks like bits: write a decimal with no leading 0, or hex"
+    }
+
+    fail BadLine { message }
   }
 
-  if not is_hex and digits.size > 1 and digits[0] == '0' {
-    fail BadLine { message: "'{word}' looks like bits: write a decimal with no leading 0, or hex" }
-  }
-
-  // A field's value is far smaller, so it compares with any larger number as it does with this one.
-  size = digits.parse_digits(radix) else Int.max_value()
   :number(if word.starts_with("-") { -size } else { size })
 }
 

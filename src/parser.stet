@@ -1,7 +1,7 @@
 // Reads a pattern file. Each line has an instruction's name, and then its bits from 15 down to 0:
 //
 //   beq  0011 offset[8:5] cond:3 - offset[1|4:2]  signed offset  return offset+4  if offset != 0
-part adjustment_parser, condition_parser, proofs/parser
+part adjustment_parser, condition_parser, number_parser, proofs/parser
 
 import ./c_names
 import ./condition { Comparison, Condition, Operand }
