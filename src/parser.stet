@@ -99,6 +99,7 @@ pub fn parse(text: Str) -> List<Pattern> {
   proof every_line_is_used(patterns, lines)
   prove every each in patterns { each.has_one_owner_per_bit() and each.tests_own_fields() } by {
     described_bits_have_one_owner(syntax.line_at(lines, each.line), each)
+    described_conditions_test_own_fields(syntax.line_at(lines, each.line), each)
   }
 
   patterns
@@ -168,7 +169,7 @@ fn parse_pattern(name: Str, rest: [Str], line: Int) -> Pattern {
   prove clauses.line(name) == syntax.line_of(name, rest)
   var pattern = parse_layout(name, clauses, line)
   if clauses.conditions is some(words) {
-    proof same_names(pattern, clauses.layout(name), words)
+    proof has_the_layouts_names(pattern.fields, clauses.layout(name), words)
     pattern.conditions = parse_conditions(words, pattern.fields)
     prove syntax.line_of(name, rest).describes(pattern)
     check_conditions(pattern)
@@ -206,15 +207,15 @@ fn parse_layout(name: Str, clauses: Clauses, line: Int) -> Pattern {
   }
 
   var fields = fields_of(slots)
-  spec unsigned = fields
-  proof fields_have_the_names(unsigned, written(slots))
+  spec bare = fields
+  proof fields_have_the_names(bare, written(slots))
   if clauses.signed is some(names) { mark_signed(edit fields, names) }
   if clauses.adjustments is some(words) {
-    proof same_adjustable_names(fields, clauses.layout(name), words)
+    proof has_the_layouts_names(fields, clauses.layout(name), words)
     adjust(edit fields, words)
   }
 
-  proof signs_change_no_bit(unsigned, fields, written(slots))
+  proof signs_and_adjustments_change_no_bit(bare, fields, written(slots))
   Pattern { name, line, encoding: encoding_of(slots), fields }
 }
 

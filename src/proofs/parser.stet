@@ -51,7 +51,7 @@ proof fn fields_have_the_names(fields: [Field], bits: [Written]) {
   claim every name: Text { has_name(fields, name) == syntax.has_field(bits, name) }
 }
 
-proof fn signs_change_no_bit(before: [Field], after: [Field], bits: [Written]) {
+proof fn signs_and_adjustments_change_no_bit(before: [Field], after: [Field], bits: [Written]) {
   require syntax.has_field_bits(before, bits), after.size == before.size
   require every at, field in before {
     after[at].name == field.name and after[at].bits == field.bits
@@ -95,6 +95,10 @@ proof fn every_line_is_used(patterns: [Pattern], lines: [List<u8>]) {
 proof fn described_bits_have_one_owner(line: syntax.Line, pattern: Pattern) {
   require line.describes(pattern)
   claim pattern.has_one_owner_per_bit()
+}
+
+proof fn described_conditions_test_own_fields(line: syntax.Line, pattern: Pattern) {
+  require line.describes(pattern)
   claim pattern.tests_own_fields()
 }
 
@@ -157,30 +161,20 @@ proof fn same_line_same_words(line: syntax.Line, ours: Pattern, theirs: Pattern)
   prove every word: u16 { ours.matches(word) == theirs.matches(word) }
 }
 
-proof fn same_names(pattern: Pattern, layout: syntax.Layout, words: [List<u8>]) {
-  require layout.describes(pattern)
-  claim syntax.are_conditions(words, names_of(pattern.fields))
-    == syntax.are_conditions(words, layout.field_names())
-
-  has_the_layouts_names(pattern.fields, layout)
-}
-
-proof fn same_adjustable_names(fields: [Field], layout: syntax.Layout, words: [List<u8>]) {
-  require syntax.has_field_bits(fields, syntax.written_in_all(layout.parts))
-  claim syntax.are_adjustments(words, names_of(fields))
-    == syntax.are_adjustments(words, layout.field_names())
-
-  has_the_layouts_names(fields, layout)
-}
-
-proof fn has_the_layouts_names(fields: [Field], layout: syntax.Layout) {
+// The fields have just the layout's names, so a clause's words can be judged against either.
+proof fn has_the_layouts_names(fields: [Field], layout: syntax.Layout, words: [List<u8>]) {
   spec bits = syntax.written_in_all(layout.parts)
 
   require syntax.has_field_bits(fields, bits)
 
-  claim every name in names_of(fields) { layout.field_names().has(name) } by {
+  claim syntax.are_adjustments(words, names_of(fields))
+    == syntax.are_adjustments(words, layout.field_names())
+  claim syntax.are_conditions(words, names_of(fields))
+    == syntax.are_conditions(words, layout.field_names())
+
+  prove every name in names_of(fields) { layout.field_names().has(name) } by {
     prove syntax.has_field(bits, name)
   }
 
-  claim every name in layout.field_names() { names_of(fields).has(name) }
+  prove every name in layout.field_names() { names_of(fields).has(name) }
 }
