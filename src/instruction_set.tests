@@ -1,10 +1,8 @@
-import ./parser
+import ./samples { patterns_of }
 
 // Returns the overlaps among these lines, each as "LINE: MESSAGE".
 fn overlaps_in(lines: [Str]) -> List<Text> {
-  _ = InstructionSet(parser.parse(lines.join("\n")) catch _ {
-    panic("the test has a typo")
-  }) catch rejected {
+  _ = InstructionSet(patterns_of(lines)) catch rejected {
     return rejected.mistakes.map(m => "{m.line}: {m.message}")
   }
 

@@ -1,4 +1,5 @@
 import ./encoding { Encoding }
+import ./samples { pattern_of }
 
 // Returns the file's mistakes, each as "LINE: MESSAGE".
 fn mistakes_in(text: Str) -> List<Text> {
@@ -90,7 +91,7 @@ test "names that would make the same constant are refused" {
 }
 
 test "a field's pieces are joined, and each bit keeps its place" {
-  [beq] = parse("beq 0011 offset[8:5] cond:3 - offset[1|4:2] signed offset") else panic("one line")
+  beq = pattern_of("beq 0011 offset[8:5] cond:3 - offset[1|4:2] signed offset")
   expect beq.encoding == Encoding { mask: 0xF000, bits: 0x3000 }
   expect beq.fields.map(f => (f.name, f.is_signed)) == [("offset", true), ("cond", false)]
   expect beq.fields[0].bits.map(bit => (bit.word_bit, bit.value_bit))
@@ -174,7 +175,7 @@ expect parse("\u{feff}first x:16\n").map(p => (p.name, p.line)) == [("first", 1)
 
 // Returns the values of the word's low byte for which the pattern on this line matches.
 fn low_bytes_matched(line: Str) -> List<Int> {
-  [only] = (parse(line) catch _ { panic("the test has a typo") }) else panic("one line")
+  only = pattern_of(line)
   List.filled_by(256, byte => byte).filter(byte => only.matches(u16(byte)))
 }
 
@@ -270,9 +271,7 @@ test "conditions are all read before any is judged, and a bad one doesn't take t
 
 // Returns what's added to each field of the pattern with these words after its bits.
 fn adjustments_in(words: Str) -> List<Int> {
-  [only] = (parse("return x:8 y:8 {words}") catch _ { panic("the test has a typo") })
-    else panic("one line")
-  only.fields.map(field => field.adjustment)
+  pattern_of("return x:8 y:8 {words}").fields.map(field => field.adjustment)
 }
 
 test adjustments_in {

@@ -1,4 +1,4 @@
-// Instruction sets for the other modules' tests.
+// Patterns and instruction sets for the other modules' tests.
 import random
 import ./condition { Comparison }
 import ./encoding { Encoding }
@@ -7,8 +7,17 @@ import ./instruction_set { InstructionSet }
 import ./parser
 import ./pattern { Pattern }
 
+pub fn patterns_of(lines: [Str]) -> List<Pattern> {
+  parser.parse(lines.join("\n")) catch _ { panic("the test has a typo") }
+}
+
+pub fn pattern_of(line: Str) -> Pattern {
+  [only] = patterns_of([line]) else panic("expected one pattern")
+  only
+}
+
 pub fn set_of(lines: [Str]) -> InstructionSet {
-  InstructionSet(parser.parse(lines.join("\n"))) catch _ { panic("the test's patterns are wrong") }
+  InstructionSet(patterns_of(lines)) catch _ { panic("the test's patterns overlap") }
 }
 
 // One step in growing a set: a special case of an earlier pattern, or of the whole word.

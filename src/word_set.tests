@@ -1,8 +1,6 @@
-import ./parser
+import ./samples { pattern_of }
 
-fn words_of(parts: Str) -> WordSet {
-  WordSet((parser.parse("a {parts}") catch _ { panic("the test has a typo") })[0])
-}
+fn words_of(parts: Str) -> WordSet { WordSet(pattern_of("a {parts}")) }
 
 test "the hull has the bits that the conditions fix too" {
   (parts, diagram, has_holes) = each(
