@@ -13,26 +13,159 @@ fn with_patterns(patterns: Str, scene: fn()) {
 
 const two_patterns = "nop 0000 0000 0000 0000\nany 0000 ---- ---- ----\n"
 
+const old_header =
+  "/* Generated by decodegen. To change it, edit the patterns and generate it again. */\r\n"
+    + "#ifndef ISA_DECODER_H\r\n#define ISA_DECODER_H\r\n#endif\r\n"
+
+// --- What each command gives ---
+
 test "check sums up the patterns" with scenarios {
-  with_patterns(two_patterns, () => {
-    expect run_command("check cpu.isa") == CommandResult {
-      stdout: "2 patterns in 2 switches, nested 2 deep\n"
+  (patterns, stdout) = each(
+    (
+      two_patterns,
+      "2 patterns in 2 switches, nested 2 deep\n"
         + "all 65,536 words checked: 4,096 legal, 61,440 illegal\n",
-    }
+    ),
+    (
+      "add 0001 rd:4 rs:4 rt:4\nmove 0001 rd:4 rs:4 0000 if rd != 0\ndiscard 0001 0000 rs:4 rt:4\n"
+        + "far 1 to[31:17] signed to return to-1 if to != -0x1\n",
+      "4 patterns in 4 switches, nested 3 deep\n"
+        + "all 65,536 words checked: 36,863 legal, 28,673 illegal\n",
+    ),
+  )
+  with_patterns(patterns, () => {
+    expect run_command("check cpu.isa") == CommandResult { stdout }
+  })
+}
+
+test "generate takes conditions, and check counts the words that they rule out" with scenarios {
+  patterns = """
+    add 0001 rd:4 rs:4 rt:4
+    move 0001 rd:4 rs:4 0000 if rd != 0
+    discard 0001 0000 rs:4 rt:4
+    c.lui 011 imm[17] rd:5 imm[16:12] 01 signed imm if imm != 0
+    c.addi16sp 011 imm[9] 00010 imm[4|6|8:7|5] 01 signed imm if imm != 0
+    """
+  with_patterns(patterns, () => {
+    expect run_command("generate cpu.isa -o cpu.h") == CommandResult {}
+    expect run_command("check cpu.isa").stdout.ends_with("6,112 legal, 59,424 illegal\n")
   })
 }
 
 test "unused lists the free encodings" with scenarios {
-  with_patterns("a 00 x:14\nb 010 x:13\n", () => {
-    stdout = """
-      011- ---- ---- ----  # 8,192 words
-      1--- ---- ---- ----  # 32,768 words
-      # unused: 40,960 of 65,536 words
+  (patterns, stdout) = each(
+    (
+      "a 00 x:14\nb 010 x:13\n",
+      "011- ---- ---- ----  # 8,192 words\n1--- ---- ---- ----  # 32,768 words\n"
+        + "# unused: 40,960 of 65,536 words\n",
+    ),
 
-      """
+    // The words that conditions rule out are free.
+    (
+      "lwsp 0 rd:5 imm:10 if rd != 0\nother 1 x:15\n",
+      "0000 00-- ---- ----  # 1,024 words\n# unused: 1,024 of 65,536 words\n",
+    ),
+    (
+      "jump offset[16|8:1|15:9] signed offset if offset > -65536 and offset != 0x2\n",
+      "0000 0000 1000 0000  # 1 word\n1000 0000 0000 0000  # 1 word\n# unused: 2 of 65,536 words\n",
+    ),
+
+    // An adjustment by itself frees none.
+    (
+      "shl 0 rd:4 count:3 imm:8 return count+1 imm-0xFFFF rd+65535\n",
+      "1--- ---- ---- ----  # 32,768 words\n# unused: 32,768 of 65,536 words\n",
+    ),
+    (
+      "return 1--- ---- ---- ----\n"
+        + "bra 01 offset[14:1] signed offset return offset+2  # from the next word\n",
+      "00-- ---- ---- ----  # 16,384 words\n# unused: 16,384 of 65,536 words\n",
+    ),
+
+    // A condition sees the adjusted value.
+    (
+      "shl 0 count:4 rd:11 return count+1 if count != 1  # café\nother 1 x:15\n",
+      "0000 0--- ---- ----  # 2,048 words\n# unused: 2,048 of 65,536 words\n",
+    ),
+    (
+      "a x:16 return x-0x00A if x > -8 and x != -0\n",
+      "0000 0000 0000 000-  # 2 words\n0000 0000 0000 -010  # 2 words\n"
+        + "# unused: 4 of 65,536 words\n",
+    ),
+
+    // The file has a byte order mark, CR LF, a tab, and a keyword as an instruction's name.
+    (
+      "\u{feff}# Opcodes at the low end\r\n\r\n\tld.w rd:4 imm:10 00\r\n"
+        + "if ---- ---- ---- --01 # only a name here\r\n",
+      "---- ---- ---- --1-  # 32,768 words\n# unused: 32,768 of 65,536 words\n",
+    ),
+  )
+  with_patterns(patterns, () => {
     expect run_command("unused cpu.isa") == CommandResult { stdout }
   })
 }
+
+test "generate prints the header, or saves it" with scenarios {
+  with_patterns(two_patterns, () => {
+    printed = run_command("generate cpu.isa --prefix cpu")
+    expect printed.exit_code == 0 and printed.stdout.contains("case 0x0: return CPU_OP_NOP;")
+    expect run_command("generate cpu.isa --prefix cpu -o cpu.h") == CommandResult {}
+    expect read_file("cpu.h") == printed.stdout
+    expect run_command("generate cpu.isa --prefix 8bit").exit_code == 2
+  })
+}
+
+test "the same patterns and prefix give the same bytes, whatever their file" with scenarios {
+  with_patterns(two_patterns, () => {
+    write_file("copy.isa", "# A copy\n{two_patterns}")
+    expect run_command("generate copy.isa") == run_command("generate cpu.isa")
+  })
+}
+
+// Returns the instruction's name and its fields that aren't 0, as the saved header decodes them.
+fn decoded_by(path: Str, word: u16) -> Text {
+  header = c_reader.read_header(read_file(path) else panic("it wasn't written"), "isa")
+  decoded = c_machine.decode(header, "isa", word)
+  fields = decoded.fields.filter(field => field.1 != 0).map(((name, value)) => " {name}={value}")
+  decoded.name + fields.join("")
+}
+
+test "a field comes back with its own line's number added" with scenarios {
+  patterns = """
+    c.lw 010 imm[5:3] rs1:3 imm[2|6] rd:3 00 return rs1+8 rd+8
+    bra 1110 offset[12:1] signed offset return offset+4
+    scale 1111 exp:4 rd:8 return exp-8
+    halve 1111 exp:4 0000 0000
+
+    """
+  with_patterns(patterns, () => {
+    expect run_command("generate cpu.isa -o cpu.h") == CommandResult {}
+    words: List<u16> = [0x4188, 0xEFFE, 0xE000, 0xF301, 0xF300, 0x0000]
+    expect words.map(word => decoded_by("cpu.h", word)) == [
+      "c.lw rs1=11 rd=10", "bra", "bra offset=4", "scale rd=1 exp=-5", "halve exp=3", "(illegal)",
+    ]
+  })
+}
+
+// --- Warnings ---
+
+test "a pattern that its special cases cover gets a warning" with scenarios {
+  with_patterns("left 00 x:14\nshift 0 x:15\nright 01 x:14\n", () => {
+    ended = run_command("{each("check", "generate")} cpu.isa")
+    expect ended.exit_code == 0
+    expect ended.stderr
+      == "cpu.isa:2: warning: no word decodes to 'shift', because its special cases cover it\n"
+  })
+}
+
+test "special cases can cover a pattern by their conditions" with scenarios {
+  patterns = "low n:16 if n <= 2\npair 0000 0000 0000 00 x:2\nthree n:16 if n == 3\n"
+  with_patterns(patterns, () => {
+    stderr = "cpu.isa:2: warning: no word decodes to 'pair', because its special cases cover it\n"
+    expect run_command("generate cpu.isa -o cpu.h") == CommandResult { stderr }
+  })
+}
+
+// --- Mistakes in the patterns ---
 
 test "a mistake is reported with its file and line" with scenarios {
   with_patterns("\nnop 0000\n", () => {
@@ -53,14 +186,50 @@ test "every overlap is printed, whichever the command" with scenarios {
   })
 }
 
-test "a pattern that its special cases cover gets a warning" with scenarios {
-  with_patterns("left 00 x:14\nshift 0 x:15\nright 01 x:14\n", () => {
-    ended = run_command("{each("check", "generate")} cpu.isa")
-    expect ended.exit_code == 0
-    expect ended.stderr
-      == "cpu.isa:2: warning: no word decodes to 'shift', because its special cases cover it\n"
+test "one mistake prints one error and exits with 1, whichever the command" with scenarios {
+  (patterns, part) = each(
+    (
+      "ld.w 0 x:15\nLD_W 1 x:15\n",
+      "cpu.isa:2: error: the name 'LD_W' is taken by 'ld.w' on line 1",
+    ),
+
+    // Adjustments
+    ("add 0001 rd:4 rs:4 rt:4\nmove 0001 rd:4 rs:4 0000 return rd+8 rt+8\n", "rt+8"),
+    ("addi 0011 rd:4 imm:8 return rd+8 imm+1 rd-2\n", "rd-2"),
+    ("addi 0011 rd:4 imm:8 return imm+0x10000 rd+0\n", "imm+0x10000"),
+    ("nop 0000 0000 0000 0000\naddi 0011 rd:4 imm:8 signed imm return\n", "cpu.isa:2: error"),
+    (
+      "a x:8 y:8 signed x return x+08 if y = 1\n",
+      "cpu.isa:1: error: 'x+08' needs a number from 1 to 65535",
+    ),
+
+    // Conditions
+    ("addi 0011 rd:4 imm:8 signed imm if rd != 0 and imm != 0xFF\n", "imm != 0xFF"),
+    ("beq 1000 offset[8:1] rs:4 if offset > 2 and offset < 4\n", "no word"),
+    ("a x:16\nb x:16\nc x:16 if x < 0\n", "cpu.isa:3: error: the conditions"),
+
+    // Overlaps that conditions make, or that an adjustment doesn't prevent
+    ("add 0001 rd:4 rs:4 rt:4 if rd != rs\nmove 0001 rd:4 rs:4 0000\n", "both match 0x1010"),
+    ("upper 0001 rd:4 imm:8 if rd >= 8\nwide 0001 1 x:11\n", "both match 0x1800"),
+    ("low 0001 rd:4 imm:8\nhigh 0001 rd:4 imm:8 return rd+16\n", "both match 0x1000"),
+  )
+  with_patterns(patterns, () => {
+    ended = run_command("{each("check", "generate", "unused")} cpu.isa")
+    expect (ended.exit_code, ended.stdout, ended.stderr.lines().size) == (1, "", 1)
+    expect ended.stderr.contains(part)
   })
 }
+
+test "a file whose lines end with CR isn't taken for one long comment" with scenarios {
+  with_patterns("# My console\rlow 0 x:15\rhigh 1 x:15\r", () => {
+    write_file("cpu.h", old_header)
+    stderr = "cpu.isa:1: error: a line ends with LF or CR LF, but this one is broken by a lone CR\n"
+    expect run_command("generate cpu.isa -o cpu.h") == CommandResult { exit_code: 1, stderr }
+    expect read_file("cpu.h") == old_header
+  })
+}
+
+// --- Reading the file as text ---
 
 test "a file that can't be read, or a wrong command, exits with 2" with scenarios {
   with_patterns("", () => {
@@ -69,6 +238,13 @@ test "a file that can't be read, or a wrong command, exits with 2" with scenario
     write_file("binary", [u8(0xFF)])
     expect run_command("check binary").exit_code == 2
     expect run_command("").exit_code == 2
+  })
+}
+
+test "a comment may have any letter in UTF-8" with scenarios {
+  with_patterns("any x:16  # café\n", () => {
+    expect run_command("unused cpu.isa")
+      == CommandResult { stdout: "# unused: 0 of 65,536 words\n" }
   })
 }
 
@@ -116,65 +292,20 @@ test "the line that's named is the first that isn't text by itself" (pieces: Lis
   })
 }
 
-test "a comment may have any letter in UTF-8" with scenarios {
-  with_patterns("shl 0 count:4 rd:11 return count+1 if count != 1  # café\nother 1 x:15\n", () => {
-    stdout = "0000 0--- ---- ----  # 2,048 words\n# unused: 2,048 of 65,536 words\n"
-    expect run_command("unused cpu.isa") == CommandResult { stdout }
-  })
-}
-
-test "generate prints the header, or saves it" with scenarios {
-  with_patterns(two_patterns, () => {
-    printed = run_command("generate cpu.isa --prefix cpu")
-    expect printed.exit_code == 0 and printed.stdout.contains("case 0x0: return CPU_OP_NOP;")
-    expect run_command("generate cpu.isa --prefix cpu -o cpu.h") == CommandResult {}
-    expect read_file("cpu.h") == printed.stdout
-    expect run_command("generate cpu.isa --prefix 8bit").exit_code == 2
-  })
-}
-
-test "the same patterns and prefix give the same bytes, whatever their file" with scenarios {
-  with_patterns(two_patterns, () => {
-    write_file("copy.isa", "# A copy\n{two_patterns}")
-    expect run_command("generate copy.isa") == run_command("generate cpu.isa")
-  })
-}
-
-test "patterns that are rejected leave the previous decoder alone" with scenarios {
-  with_patterns("high 1 x:15\nodd x:15 1\n", () => {
-    write_file("cpu.h", old_header)
-    stderr =
-      "cpu.isa:2: error: 'odd' overlaps 'high' on line 1, and neither lies inside the other: "
-        + "both match 0x8001 (1000 0000 0000 0001)\n"
-    expect run_command("generate cpu.isa -o cpu.h") == CommandResult { exit_code: 1, stderr }
-    expect read_file("cpu.h") == old_header
-  })
-}
-
-test "a file whose lines end with CR isn't taken for one long comment" with scenarios {
-  with_patterns("# My console\rlow 0 x:15\rhigh 1 x:15\r", () => {
-    write_file("cpu.h", old_header)
-    stderr = "cpu.isa:1: error: a line ends with LF or CR LF, but this one is broken by a lone CR\n"
-    expect run_command("generate cpu.isa -o cpu.h") == CommandResult { exit_code: 1, stderr }
-    expect read_file("cpu.h") == old_header
-  })
-}
-
-test "the decoder never overwrites the patterns" with scenarios {
-  with_patterns(two_patterns, () => {
-    expect run_command("generate cpu.isa -o ./cpu.isa")
-      == CommandResult { exit_code: 2, stderr: "decodegen: --out would overwrite the patterns\n" }
-    expect read_file("cpu.isa") == two_patterns
-  })
-}
-
-const old_header =
-  "/* Generated by decodegen. To change it, edit the patterns and generate it again. */\r\n"
-    + "#ifndef ISA_DECODER_H\r\n#define ISA_DECODER_H\r\n#endif\r\n"
+// --- What -o replaces ---
 
 const not_ours = CommandResult {
   exit_code: 2,
   stderr: "decodegen: --out would overwrite a file that decodegen didn't write\n",
+}
+
+test "the decoder never overwrites the patterns" with scenarios {
+  patterns = each(two_patterns, "add 0001 rd:4 rs:4 rt:4\n")
+  with_patterns(patterns, () => {
+    expect run_command("generate cpu.isa -o ./cpu.isa")
+      == CommandResult { exit_code: 2, stderr: "decodegen: --out would overwrite the patterns\n" }
+    expect read_file("cpu.isa") == patterns
+  })
 }
 
 test "the decoder never overwrites what was written by hand" with scenarios {
@@ -232,6 +363,17 @@ test "a file that can't be read is left alone" with scenarios {
   })
 }
 
+test "patterns that are rejected leave the previous decoder alone" with scenarios {
+  with_patterns("high 1 x:15\nodd x:15 1\n", () => {
+    write_file("cpu.h", old_header)
+    stderr =
+      "cpu.isa:2: error: 'odd' overlaps 'high' on line 1, and neither lies inside the other: "
+        + "both match 0x8001 (1000 0000 0000 0001)\n"
+    expect run_command("generate cpu.isa -o cpu.h") == CommandResult { exit_code: 1, stderr }
+    expect read_file("cpu.h") == old_header
+  })
+}
+
 test "a mistake in the patterns comes before a refusal to overwrite" with scenarios {
   with_patterns("high 1 x:15\nodd x:15 1\n", () => {
     write_file("cpu.h", "int mine;\n")
@@ -254,114 +396,5 @@ test "whatever fails, the decoder is the old one or the new one" with scenarios 
   with_patterns(two_patterns, () => {
     write_file("cpu.h", old_header)
     check_all_or_nothing("generate cpu.isa -o cpu.h")
-  })
-}
-
-test "unused lists the words that conditions rule out" with scenarios {
-  (patterns, stdout) = each(
-    (
-      "lwsp 0 rd:5 imm:10 if rd != 0\nother 1 x:15\n",
-      "0000 00-- ---- ----  # 1,024 words\n# unused: 1,024 of 65,536 words\n",
-    ),
-    (
-      "jump offset[16|8:1|15:9] signed offset if offset > -65536 and offset != 0x2\n",
-      "0000 0000 1000 0000  # 1 word\n1000 0000 0000 0000  # 1 word\n# unused: 2 of 65,536 words\n",
-    ),
-  )
-  with_patterns(patterns, () => {
-    expect run_command("unused cpu.isa") == CommandResult { stdout }
-  })
-}
-
-test "a mistake in the conditions, or an overlap that they make, exits with 1" with scenarios {
-  (patterns, part) = each(
-    ("add 0001 rd:4 rs:4 rt:4 if rd != rs\nmove 0001 rd:4 rs:4 0000\n", "both match 0x1010"),
-    ("upper 0001 rd:4 imm:8 if rd >= 8\nwide 0001 1 x:11\n", "both match 0x1800"),
-    ("addi 0011 rd:4 imm:8 signed imm if rd != 0 and imm != 0xFF\n", "imm != 0xFF"),
-    ("beq 1000 offset[8:1] rs:4 if offset > 2 and offset < 4\n", "no word"),
-    ("a x:16\nb x:16\nc x:16 if x < 0\n", "cpu.isa:3: error: the conditions"),
-  )
-  with_patterns(patterns, () => {
-    ended = run_command("{each("check", "generate", "unused")} cpu.isa")
-    expect (ended.exit_code, ended.stdout, ended.stderr.lines().size) == (1, "", 1)
-    expect ended.stderr.contains(part)
-  })
-}
-
-test "generate takes conditions, and check counts the words that they rule out" with scenarios {
-  patterns = """
-    add 0001 rd:4 rs:4 rt:4
-    move 0001 rd:4 rs:4 0000 if rd != 0
-    discard 0001 0000 rs:4 rt:4
-    c.lui 011 imm[17] rd:5 imm[16:12] 01 signed imm if imm != 0
-    c.addi16sp 011 imm[9] 00010 imm[4|6|8:7|5] 01 signed imm if imm != 0
-    """
-  with_patterns(patterns, () => {
-    expect run_command("generate cpu.isa -o cpu.h") == CommandResult {}
-    expect run_command("check cpu.isa").stdout.ends_with("6,112 legal, 59,424 illegal\n")
-  })
-}
-
-test "special cases can cover a pattern by their conditions" with scenarios {
-  patterns = "low n:16 if n <= 2\npair 0000 0000 0000 00 x:2\nthree n:16 if n == 3\n"
-  with_patterns(patterns, () => {
-    stderr = "cpu.isa:2: warning: no word decodes to 'pair', because its special cases cover it\n"
-    expect run_command("generate cpu.isa -o cpu.h") == CommandResult { stderr }
-  })
-}
-
-const with_adjustments = """
-  c.lw 010 imm[5:3] rs1:3 imm[2|6] rd:3 00 return rs1+8 rd+8
-  bra 1110 offset[12:1] signed offset return offset+4
-  scale 1111 exp:4 rd:8 return exp-8
-  """
-
-// Returns the instruction's name and its fields that aren't 0, as the saved header decodes them.
-fn decoded_by(path: Str, word: u16) -> Text {
-  header = c_reader.read_header(read_file(path) else panic("it wasn't written"), "isa")
-  decoded = c_machine.decode(header, "isa", word)
-  fields = decoded.fields.filter(field => field.1 != 0).map(((name, value)) => " {name}={value}")
-  decoded.name + fields.join("")
-}
-
-test "a field comes back with its own line's number added" with scenarios {
-  with_patterns("{with_adjustments}\nhalve 1111 exp:4 0000 0000\n", () => {
-    expect run_command("generate cpu.isa -o cpu.h") == CommandResult {}
-    words: List<u16> = [0x4188, 0xEFFE, 0xE000, 0xF301, 0xF300, 0x0000]
-    expect words.map(word => decoded_by("cpu.h", word)) == [
-      "c.lw rs1=11 rd=10", "bra", "bra offset=4", "scale rd=1 exp=-5", "halve exp=3", "(illegal)",
-    ]
-  })
-}
-
-test "adjustments leave the unused encodings as they were" with scenarios {
-  (patterns, stdout) = each(
-    (
-      "shl 0 rd:4 count:3 imm:8 return count+1 imm-0xFFFF rd+65535\n",
-      "1--- ---- ---- ----  # 32,768 words\n# unused: 32,768 of 65,536 words\n",
-    ),
-    (
-      "return 1--- ---- ---- ----\n"
-        + "bra 01 offset[14:1] signed offset return offset+2  # from the next word\n",
-      "00-- ---- ---- ----  # 16,384 words\n# unused: 16,384 of 65,536 words\n",
-    ),
-  )
-  with_patterns(patterns, () => {
-    expect run_command("unused cpu.isa") == CommandResult { stdout }
-  })
-}
-
-test "a wrong adjustment, or an overlap in spite of one, exits with 1" with scenarios {
-  (patterns, part) = each(
-    ("low 0001 rd:4 imm:8\nhigh 0001 rd:4 imm:8 return rd+16\n", "both match 0x1000"),
-    ("add 0001 rd:4 rs:4 rt:4\nmove 0001 rd:4 rs:4 0000 return rd+8 rt+8\n", "rt+8"),
-    ("addi 0011 rd:4 imm:8 return rd+8 imm+1 rd-2\n", "rd-2"),
-    ("addi 0011 rd:4 imm:8 return imm+0x10000 rd+0\n", "imm+0x10000"),
-    ("nop 0000 0000 0000 0000\naddi 0011 rd:4 imm:8 signed imm return\n", "cpu.isa:2: error"),
-  )
-  with_patterns(patterns, () => {
-    ended = run_command("{each("check", "generate", "unused")} cpu.isa")
-    expect (ended.exit_code, ended.stdout, ended.stderr.lines().size) == (1, "", 1)
-    expect ended.stderr.contains(part)
   })
 }
