@@ -7,6 +7,8 @@ fn mistakes_in(text: Str) -> List<Text> {
   []
 }
 
+// --- Lines ---
+
 test "bits are read from the most significant down, however they're spaced" {
   patterns = parse("# Comment\r\n\r\n\tld.w 1 0-0\t--------  0011 # load\r\nnop 0000000000000000")
   expect patterns.map(p => (p.name, p.line)) == [("ld.w", 3), ("nop", 4)]
@@ -15,6 +17,24 @@ test "bits are read from the most significant down, however they're spaced" {
 }
 
 expect parse("").is_empty()
+expect parse("\u{feff}first x:16\n").map(p => (p.name, p.line)) == [("first", 1)]
+
+test "every line that has a mistake is reported" {
+  text = """
+    short 0000 0000 0000 000
+    long 0000 0000 0000 0000 0
+    bare
+    0000 0000 0000 0000
+    typo 0000 0000 0000 0002
+    """
+  expect mistakes_in(text) == [
+    "1: 'short' has 15 bits, but a word has 16",
+    "2: 'long' has 17 bits, but a word has 16",
+    "3: 'bare' has 0 bits, but a word has 16",
+    "4: a line starts with an instruction's name, but this has '0000'",
+    "5: expected bits such as 01-, or a field such as rd:4 or imm[7:4|0], but found '0002'",
+  ]
+}
 
 test "a line that has a line break inside it gets one error, and doesn't take its name" {
   (character, description) = each(
@@ -67,21 +87,13 @@ test "however its lines end, a file gives every pattern or is refused" (lines: L
   expect patterns.map(each => each.name) == names
 }
 
-test "every line that has a mistake is reported" {
-  text = """
-    short 0000 0000 0000 000
-    long 0000 0000 0000 0000 0
-    bare
-    0000 0000 0000 0000
-    typo 0000 0000 0000 0002
-    """
-  expect mistakes_in(text) == [
-    "1: 'short' has 15 bits, but a word has 16",
-    "2: 'long' has 17 bits, but a word has 16",
-    "3: 'bare' has 0 bits, but a word has 16",
-    "4: a line starts with an instruction's name, but this has '0000'",
-    "5: expected bits such as 01-, or a field such as rd:4 or imm[7:4|0], but found '0002'",
-  ]
+// --- Names ---
+
+test "an instruction's name is a letter, and then letters, digits, _ or ." {
+  expect mistakes_in("{each("a", "Z9", "ld.w.", "a_b", "signed")} x:16").is_empty()
+  name = each(".a", "_a", "9a", "a-b", "a:4", "aé")
+  expect mistakes_in("{name} x:16")
+    == ["1: a line starts with an instruction's name, but this has '{name}'"]
 }
 
 test "names that would make the same constant are refused" {
@@ -89,6 +101,30 @@ test "names that would make the same constant are refused" {
   expect mistakes_in("ld.w 0000000000000000\n{name} 1111111111111111")
     == ["2: the name '{name}' is taken by 'ld.w' on line 1"]
 }
+
+test "a name is taken only by a line that can be read" {
+  expect mistakes_in("a 0\nA x:16\n  # comment\na x:16\nb x:16\na x:16") == [
+    "1: 'a' has 1 bit, but a word has 16",
+    "4: the name 'a' is taken by 'A' on line 2",
+    "6: the name 'a' is taken by 'A' on line 2",
+  ]
+}
+
+test "a field's name has to work in C, but an instruction's needn't" {
+  (name, meaning) = each(
+    ("op", "the member that holds the instruction"),
+    ("register", "a keyword in C or C++"),
+    ("class", "a keyword in C or C++"),
+    ("unix", "a macro in C"),
+    ("ISA_DECODER_H", "a macro in C"),
+    ("int32_t", "reserved by stdint.h"),
+    ("SIZE_MAX", "reserved by stdint.h"),
+  )
+  expect mistakes_in("add {name}:16") == ["1: a field can't be named '{name}', which is {meaning}"]
+  expect mistakes_in("{name} Rd:4 reg_t:4 X_MAX:8").is_empty()
+}
+
+// --- Fields ---
 
 test "a field's pieces are joined, and each bit keeps its place" {
   beq = pattern_of("beq 0011 offset[8:5] cond:3 - offset[1|4:2] signed offset")
@@ -136,91 +172,18 @@ test "a field that's misspelled is refused" {
   expect mistakes_in("op {part}") == ["1: {unreadable(part).message}"]
 }
 
-test "a damaged line is read or refused, and never crashes" (position: u8, damage: Text) {
-  line = "beq 0011 offset[8:5] cond:3 - offset[1|4:2] signed offset"
-  at = Int(position) % line.size
-  _ = mistakes_in("{line[..at]}{damage}{line[at + 1..]}")
-}
+// --- The order of the clauses ---
 
-test "a field's name has to work in C, but an instruction's needn't" {
-  (name, meaning) = each(
-    ("op", "the member that holds the instruction"),
-    ("register", "a keyword in C or C++"),
-    ("class", "a keyword in C or C++"),
-    ("unix", "a macro in C"),
-    ("ISA_DECODER_H", "a macro in C"),
-    ("int32_t", "reserved by stdint.h"),
-    ("SIZE_MAX", "reserved by stdint.h"),
+test "'return' ends the bits and the signed list, and comes before 'if'" {
+  (parts, message) = each(
+    ("x:8 return x+1 y:8", "'a' has 8 bits, but a word has 16"),
+    ("x:16 signed return x+1", "'signed' needs the names of fields after it"),
+    (
+      "x:16 if x != 0 return x+1",
+      "'if' needs conditions of three words, as in 'if rd != 0 and rd < rs'",
+    ),
   )
-  expect mistakes_in("add {name}:16") == ["1: a field can't be named '{name}', which is {meaning}"]
-  expect mistakes_in("{name} Rd:4 reg_t:4 X_MAX:8").is_empty()
-}
-
-test "an instruction's name is a letter, and then letters, digits, _ or ." {
-  expect mistakes_in("{each("a", "Z9", "ld.w.", "a_b", "signed")} x:16").is_empty()
-  name = each(".a", "_a", "9a", "a-b", "a:4", "aé")
-  expect mistakes_in("{name} x:16")
-    == ["1: a line starts with an instruction's name, but this has '{name}'"]
-}
-
-test "a name is taken only by a line that can be read" {
-  expect mistakes_in("a 0\nA x:16\n  # comment\na x:16\nb x:16\na x:16") == [
-    "1: 'a' has 1 bit, but a word has 16",
-    "4: the name 'a' is taken by 'A' on line 2",
-    "6: the name 'a' is taken by 'A' on line 2",
-  ]
-}
-
-expect parse("\u{feff}first x:16\n").map(p => (p.name, p.line)) == [("first", 1)]
-
-// Returns the values of the word's low byte for which the pattern on this line matches.
-fn low_bytes_matched(line: Str) -> List<Int> {
-  only = pattern_of(line)
-  List.filled_by(256, byte => byte).filter(byte => only.matches(u16(byte)))
-}
-
-test low_bytes_matched {
-  "a 0000000000000 x:3 if x == 2"                       => [2]
-  "a 0000000000000 x:3 if x != 0"                       => [1, 2, 3, 4, 5, 6, 7]
-  "a 0000000000000 x:3 if x < 2"                        => [0, 1]
-  "a 0000000000000 x:3 if x <= 2"                       => [0, 1, 2]
-  "a 0000000000000 x:3 if x > 5"                        => [6, 7]
-  "a 0000000000000 x:3 if x >= 5  # and x == 6"         => [5, 6, 7]
-  "a 0000000000000 x:3 signed x if x < -0x2"            => [4, 5]
-  "a 0000000000000 x:3 signed x if x >= -1 and x != -0" => [1, 2, 3, 7]
-  "a 0000000000000 x[4:2] if x > 0x0a and x < 0x1C"     => [3, 4, 5, 6]
-  "a 0000000000000 x[31:29] if x >= 3221225472"         => [6, 7]
-  "a 000000000000 x:2 y:2 if x > y and y != 0"          => [9, 13, 14]
-  "if 000000000000 x[2:1] y:2 signed y if x <= y"       => [0, 1]
-}
-
-test "anything else after 'if' is the line's one error" {
-  shape = "'if' needs conditions of three words, as in 'if rd != 0 and rd < rs'"
-  (words, message) = each(
-    ("", shape),
-    ("x", shape),
-    ("x!=0", shape),
-    ("x != 0 and", shape),
-    ("and x != 0", shape),
-    ("x != 0 y != 0", shape),
-    ("x != 0 or y != 0", shape),
-    ("x != 0 if y != 0", shape),
-    ("x != 0 signed x", shape),
-    ("0 < x < 9", shape),
-    ("0 != x", "a condition starts with '0', which isn't a field here"),
-    ("x != 0 and X != 0", "a condition starts with 'X', which isn't a field here"),
-    ("x = 0", "expected ==, !=, <, <=, > or >=, but found '='"),
-    ("x == 0010", "'0010' looks like bits: write a decimal with no leading 0, or hex"),
-    ("x == -00", "'-00' looks like bits: write a decimal with no leading 0, or hex"),
-  )
-  expect mistakes_in("a x:8 y:8 if {words}") == ["1: {message}"]
-}
-
-test "a condition ends with a number or a field" {
-  word =
-    each("z", "-y", "-", "--1", "+1", "0x", "0X1", "0x-1", "0xG", "0b1", "1f", "1_0", "1.0", "é")
-  expect mistakes_in("a x:8 y:8 if x == {word}")
-    == ["1: expected a number or one of the line's fields, but found '{word}'"]
+  expect mistakes_in("a {parts}") == ["1: {message}"]
 }
 
 test "'if' ends the bits and the signed list" {
@@ -229,45 +192,7 @@ test "'if' ends the bits and the signed list" {
     == ["1: 'signed' needs the names of fields after it"]
 }
 
-test "a damaged condition is read or refused, and never crashes" (position: u8, damage: Text) {
-  words = "x >= -0x10 and y != x"
-  at = Int(position) % words.size
-  _ = mistakes_in("a x:8 y:8 signed x if {words[..at]}{damage}{words[at + 1..]}")
-}
-
-test "a condition that rules nothing out by itself is quoted" {
-  (parts, quoted) = each(
-    ("rd:8 imm:8 signed imm if rd != 0 and imm   != 0xFF", "imm != 0xFF"),
-    ("x:16 if x >= 0", "x >= 0"),
-    ("x:16 if x == x", "x == x"),
-    ("x[16:1] if x != 3", "x != 3"),
-    ("x[31:16] signed x if x >= -0x80000000", "x >= -0x80000000"),
-    ("x:16 if x < 99999999999999999999999", "x < 99999999999999999999999"),
-    ("x:16 if x > -0xFFFFFFFFFFFFFFFFF", "x > -0xFFFFFFFFFFFFFFFFF"),
-    ("x:16 if x < 0 and x != -1 and x != -2", "x != -1"),
-  )
-  expect mistakes_in("a {parts}") == ["1: '{quoted}' is always true here, so it rules nothing out"]
-}
-
-test "conditions that leave no word are refused" {
-  parts = each(
-    "1000 offset[8:1] rs:4 if offset > 2 and offset < 4",
-    "x:8 y:8 if x < y and y < x",
-    "x:16 if x != x",
-    "x:16 if x == 18446744073709551617",
-  )
-  expect mistakes_in("a {parts}") == ["1: the conditions of 'a' leave no word"]
-}
-
-expect mistakes_in("a x:16 if x > 1 and x > 2 and x > 2").is_empty()
-expect mistakes_in("a x:16 if x != 0xFFFF\nb x:16 if x == 0xFFFF").is_empty()
-
-test "conditions are all read before any is judged, and a bad one doesn't take the name" {
-  expect mistakes_in("a x:16 if x >= 0 and y == 1\na x:16 if x < 0\na x:16") == [
-    "1: a condition starts with 'y', which isn't a field here",
-    "2: the conditions of 'a' leave no word",
-  ]
-}
+// --- Adjustments ---
 
 // Returns what's added to each field of the pattern with these words after its bits.
 fn adjustments_in(words: Str) -> List<Int> {
@@ -330,22 +255,27 @@ test "an adjustment's number is from 1 to 65535" {
   expect mistakes_in("a x:8 y:8 return {word} y+0") == ["1: '{word}' needs a number {rule}"]
 }
 
-test "'return' ends the bits and the signed list, and comes before 'if'" {
-  (parts, message) = each(
-    ("x:8 return x+1 y:8", "'a' has 8 bits, but a word has 16"),
-    ("x:16 signed return x+1", "'signed' needs the names of fields after it"),
-    (
-      "x:16 if x != 0 return x+1",
-      "'if' needs conditions of three words, as in 'if rd != 0 and rd < rs'",
-    ),
-  )
-  expect mistakes_in("a {parts}") == ["1: {message}"]
+// --- Reading conditions ---
+
+// Returns the values of the word's low byte for which the pattern on this line matches.
+fn low_bytes_matched(line: Str) -> List<Int> {
+  only = pattern_of(line)
+  List.filled_by(256, byte => byte).filter(byte => only.matches(u16(byte)))
 }
 
-test "a damaged adjustment is read or refused, and never crashes" (position: u8, damage: Text) {
-  words = "x+0x10 y-8"
-  at = Int(position) % words.size
-  _ = mistakes_in("a x:8 y:8 return {words[..at]}{damage}{words[at + 1..]}")
+test low_bytes_matched {
+  "a 0000000000000 x:3 if x == 2"                       => [2]
+  "a 0000000000000 x:3 if x != 0"                       => [1, 2, 3, 4, 5, 6, 7]
+  "a 0000000000000 x:3 if x < 2"                        => [0, 1]
+  "a 0000000000000 x:3 if x <= 2"                       => [0, 1, 2]
+  "a 0000000000000 x:3 if x > 5"                        => [6, 7]
+  "a 0000000000000 x:3 if x >= 5  # and x == 6"         => [5, 6, 7]
+  "a 0000000000000 x:3 signed x if x < -0x2"            => [4, 5]
+  "a 0000000000000 x:3 signed x if x >= -1 and x != -0" => [1, 2, 3, 7]
+  "a 0000000000000 x[4:2] if x > 0x0a and x < 0x1C"     => [3, 4, 5, 6]
+  "a 0000000000000 x[31:29] if x >= 3221225472"         => [6, 7]
+  "a 000000000000 x:2 y:2 if x > y and y != 0"          => [9, 13, 14]
+  "if 000000000000 x[2:1] y:2 signed y if x <= y"       => [0, 1]
 }
 
 test "a condition sees a field with its number added" {
@@ -358,9 +288,90 @@ test "a condition sees a field with its number added" {
   expect low_bytes_matched("a 00000000000000 {rest}") == bytes
 }
 
+test "anything else after 'if' is the line's one error" {
+  shape = "'if' needs conditions of three words, as in 'if rd != 0 and rd < rs'"
+  (words, message) = each(
+    ("", shape),
+    ("x", shape),
+    ("x!=0", shape),
+    ("x != 0 and", shape),
+    ("and x != 0", shape),
+    ("x != 0 y != 0", shape),
+    ("x != 0 or y != 0", shape),
+    ("x != 0 if y != 0", shape),
+    ("x != 0 signed x", shape),
+    ("0 < x < 9", shape),
+    ("0 != x", "a condition starts with '0', which isn't a field here"),
+    ("x != 0 and X != 0", "a condition starts with 'X', which isn't a field here"),
+    ("x = 0", "expected ==, !=, <, <=, > or >=, but found '='"),
+    ("x == 0010", "'0010' looks like bits: write a decimal with no leading 0, or hex"),
+    ("x == -00", "'-00' looks like bits: write a decimal with no leading 0, or hex"),
+  )
+  expect mistakes_in("a x:8 y:8 if {words}") == ["1: {message}"]
+}
+
+test "a condition ends with a number or a field" {
+  word =
+    each("z", "-y", "-", "--1", "+1", "0x", "0X1", "0x-1", "0xG", "0b1", "1f", "1_0", "1.0", "é")
+  expect mistakes_in("a x:8 y:8 if x == {word}")
+    == ["1: expected a number or one of the line's fields, but found '{word}'"]
+}
+
+// --- Conditions that rule out no word, or every word ---
+
+test "a condition that rules nothing out by itself is quoted" {
+  (parts, quoted) = each(
+    ("rd:8 imm:8 signed imm if rd != 0 and imm   != 0xFF", "imm != 0xFF"),
+    ("x:16 if x >= 0", "x >= 0"),
+    ("x:16 if x == x", "x == x"),
+    ("x[16:1] if x != 3", "x != 3"),
+    ("x[31:16] signed x if x >= -0x80000000", "x >= -0x80000000"),
+    ("x:16 if x < 99999999999999999999999", "x < 99999999999999999999999"),
+    ("x:16 if x > -0xFFFFFFFFFFFFFFFFF", "x > -0xFFFFFFFFFFFFFFFFF"),
+    ("x:16 if x < 0 and x != -1 and x != -2", "x != -1"),
+  )
+  expect mistakes_in("a {parts}") == ["1: '{quoted}' is always true here, so it rules nothing out"]
+}
+
+test "conditions that leave no word are refused" {
+  parts = each(
+    "1000 offset[8:1] rs:4 if offset > 2 and offset < 4",
+    "x:8 y:8 if x < y and y < x",
+    "x:16 if x != x",
+    "x:16 if x == 18446744073709551617",
+  )
+  expect mistakes_in("a {parts}") == ["1: the conditions of 'a' leave no word"]
+}
+
+expect mistakes_in("a x:16 if x > 1 and x > 2 and x > 2").is_empty()
+expect mistakes_in("a x:16 if x != 0xFFFF\nb x:16 if x == 0xFFFF").is_empty()
+
 test "a condition is judged by the adjusted values" {
   expect mistakes_in("a rd:3 x:13 return rd+8 if rd != 0\nb rd:3 x:13 return rd+8 if rd < 8") == [
     "1: 'rd != 0' is always true here, so it rules nothing out",
     "2: the conditions of 'b' leave no word",
   ]
+}
+
+test "conditions are all read before any is judged, and a bad one doesn't take the name" {
+  expect mistakes_in("a x:16 if x >= 0 and y == 1\na x:16 if x < 0\na x:16") == [
+    "1: a condition starts with 'y', which isn't a field here",
+    "2: the conditions of 'a' leave no word",
+  ]
+}
+
+// --- Damaged input ---
+
+// The start of a line, which is left whole, and the words after it that are damaged.
+const lines_to_damage: List<(Str, Str)> = [
+  ("", "beq 0011 offset[8:5] cond:3 - offset[1|4:2] signed offset"),
+  ("a x:8 y:8 return ", "x+0x10 y-8"),
+  ("a x:8 y:8 signed x if ", "x >= -0x10 and y != x"),
+]
+
+test "a damaged line is read or refused, and never crashes" (position: u8, damage: Text) {
+  for (start, words) in lines_to_damage {
+    at = Int(position) % words.size
+    _ = mistakes_in("{start}{words[..at]}{damage}{words[at + 1..]}")
+  }
 }
