@@ -132,9 +132,13 @@ fn find_overlaps(patterns: [Pattern], words: WordSets) -> List<Overlap> {
 
   var overlaps = List<Overlap>()
   for later, hull in words.hulls {
-    // Each pattern so far that clashes has its overlap, and they're in order.
+    // The overlaps so far are for the patterns above this one.
     invariant every overlap in overlaps { overlap.later < later }
+
+    // They're in order.
     invariant every at in 1..overlaps.size { overlaps[at - 1].later < overlaps[at].later }
+
+    // Each of those patterns that clashes has one.
     invariant every at in 0..later {
       if clashes_with_any(patterns[at], patterns[..at]) { overlaps.any(each => each.later == at) }
     }

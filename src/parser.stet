@@ -177,7 +177,6 @@ fn parse_pattern(name: Str, rest: [Str], line: Int) -> Pattern {
     prove pattern.matches(pattern.encoding.bits)
   }
 
-  prove syntax.line_of(name, rest).describes(pattern)
   prove every other: Pattern {
     if syntax.line_of(name, rest).describes(other) { other.has_useful_conditions() }
   } by {
@@ -207,15 +206,13 @@ fn parse_layout(name: Str, clauses: Clauses, line: Int) -> Pattern {
   }
 
   var fields = fields_of(slots)
-  spec bare = fields
-  proof fields_have_the_names(bare, written(slots))
+  proof fields_have_the_names(fields, written(slots))
   if clauses.signed is some(names) { mark_signed(edit fields, names) }
   if clauses.adjustments is some(words) {
     proof has_the_layouts_names(fields, clauses.layout(name), words)
     adjust(edit fields, words)
   }
 
-  proof signs_and_adjustments_change_no_bit(bare, fields, written(slots))
   Pattern { name, line, encoding: encoding_of(slots), fields }
 }
 

@@ -125,11 +125,7 @@ fn build_node(candidates: [Candidate], untested: u16) -> Node {
   decreases (untested, candidates.size, 2)
   claim every word: u16 { is_best(candidates, untested, word, result.answer_for(word)) }
 
-  group = choose_group(candidates, untested) else {
-    leaf = build_leaf(candidates)
-    proof nothing_left_to_test(candidates, untested, leaf)
-    return leaf
-  }
+  group = choose_group(candidates, untested) else return build_leaf(candidates)
 
   // A switch copies each candidate that ignores the group into every case, which could repeat
   // conditions.
@@ -180,7 +176,6 @@ fn build_switch(candidates: [Candidate], untested: u16, group: u16) -> Node {
   }
 
   shift = group.trailing_zeros()
-  proof shift_loses_nothing(group)
   switch = Switch { shift, mask: group >> shift, cases, otherwise }
   proof switch_is_best(switch, candidates, untested, group)
   :switch(switch)

@@ -51,15 +51,6 @@ proof fn fields_have_the_names(fields: [Field], bits: [Written]) {
   claim every name: Text { has_name(fields, name) == syntax.has_field(bits, name) }
 }
 
-proof fn signs_and_adjustments_change_no_bit(before: [Field], after: [Field], bits: [Written]) {
-  require syntax.has_field_bits(before, bits), after.size == before.size
-  require every at, field in before {
-    after[at].name == field.name and after[at].bits == field.bits
-  }
-
-  claim syntax.has_field_bits(after, bits)
-}
-
 // The keys are the constants of the readable lines among the first `count`.
 spec fn has_constants(by_constant: Map<Text, Size>, lines: [List<u8>], count: Int) -> Bool {
   every key: Text {

@@ -158,12 +158,6 @@ proof fn in_turn_is_best_for(
   }
 }
 
-proof fn nothing_left_to_test(candidates: [Candidate], untested: u16, leaf: Node) {
-  require every each in candidates { each.hull.mask & untested == 0 }
-  require every word: u16 { is_best(candidates, 0, word, leaf.answer_for(word)) }
-  claim every word: u16 { is_best(candidates, untested, word, leaf.answer_for(word)) }
-}
-
 // Once the group has been tested, it's enough to look at the candidates that agree with it.
 proof fn narrowed_is_best(
   candidates: [Candidate],
@@ -226,13 +220,6 @@ spec fn Node.is_default(
       is_best(candidates, untested, word, @answer_for(word))
     }
   }
-}
-
-proof fn shift_loses_nothing(group: u16) {
-  require group != 0
-
-  spec shift = group.trailing_zeros()
-  claim shift < word_size and (group >> shift) <<% shift == group by bits
 }
 
 proof fn key_selects_bits(case: Case, group: u16, word: u16) {
