@@ -1,5 +1,5 @@
 // A generated decoder, and the check of every word against the original patterns.
-import ./encoding { Encoding, word_count }
+import ./encoding { word_count }
 import ./extractor { Extractor }
 import ./field { Field }
 import ./instruction_set {
@@ -7,6 +7,7 @@ import ./instruction_set {
 }
 import ./pattern { Pattern }
 import ./switch_tree { Node }
+import ./word_set { first_match }
 
 spec fn are_right_fields(fields: [Field], word: u16, extractors: [Extractor]) -> Bool {
   extractors.size == fields.size and every at in 0..fields.size {
@@ -168,15 +169,6 @@ fn check_answer(set: InstructionSet, word: u16, answer: Size?) -> Bool {
   }
 
   true
-}
-
-// Nearly all the time for a large set is spent here, so it tests many hulls at once.
-simd fn first_match(hulls: [Encoding], word: u16) -> Size? {
-  for at, hull in hulls {
-    if hull.matches(word) { return at }
-  }
-
-  none
 }
 
 fn check_fields(fields: [Field], word: u16, extractors: [Extractor]) -> Bool {

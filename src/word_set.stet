@@ -152,11 +152,17 @@ pub spec fn is_matched(encodings: [Encoding], word: u16) -> Bool {
 pub fn WordSets.any_has(self, word: u16) -> Bool {
   claim result == is_in_any(@sets, word)
 
-  for at, hull in @hulls {
-    if hull.matches(word) and @sets[at].has(word) { return true }
+  first = first_match(@hulls, word) else return false
+  any at in first..@hulls.size { @hulls[at].matches(word) and @sets[at].has(word) }
+}
+
+// Nearly all the time for a large set is spent here, so it tests many hulls at once.
+pub simd fn first_match(hulls: [Encoding], word: u16) -> Size? {
+  for at, hull in hulls {
+    if hull.matches(word) { return at }
   }
 
-  false
+  none
 }
 
 // Returns encodings, which may overlap, that match just the words of these sets. The words of the
